@@ -1,0 +1,17 @@
+expect parse("  JOIN Mere Ann2 ") == :join("mere", "ann2")
+expect parse("Say  Over  here! ") == :in_room(:say("Over  here!"))
+
+test "a malformed line is refused" {
+  line =
+    each("say", "join mere", "join mere a<b", "join mere abcdefghijklmnopq", "who else", "swim")
+  expect parse(line) fails Refusal { .. }
+}
+
+test "a message can't move the reader's cursor" {
+  byte: u8 = each(0, 8, 13, 27, 127, 255)
+  expect parse(concat(["say a", [byte], "b"])) fails Refusal { .. }
+}
+
+test "any bytes are parsed or refused" (line: List<u8>) {
+  _ = parse(line) catch refused { expect not refused.reason.is_empty() }
+}
