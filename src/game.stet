@@ -1,0 +1,210 @@
+// The rules of one game. Everyone plans in secret, and then a turn is played: all move at once, the
+// bell may toll, the sound spreads and the hooks are judged.
+import ./lake { Direction, Lake, Square, distance }
+import ./water { Beat, Water }
+
+pub const last_turn = 24
+pub const beats_per_turn = 10
+pub const toll_interval = 3  // The bell tolls at least once in this many turns.
+pub const bell_speed = 1
+pub const boat_speed = 2
+pub const hook_reach = 1
+pub const tremble_reach = 3  // A hook that misses by no more than this trembles.
+pub const fleet_hooks = 6    // They're shared out evenly, rounding up.
+
+// Turn 0 is the start, before anyone has moved.
+pub type Turn = Int where 0 <= it <= last_turn
+
+pub fn first_beat(turn: Turn) -> Beat { turn * beats_per_turn }
+
+// Steps to take, and whether to act after them. The bell acts by tolling, and a boat by hooking.
+pub data Order { steps: List<Direction> = [], acts: Bool = false }
+
+// An order that has been found to be legal.
+pub data Plan { to: Square, acts: Bool }
+
+pub type IllegalOrder = too_far | aground | no_hooks
+
+pub data Boat { square: Square, hooks: Size, plan: Plan? = none }
+
+pub type Bite = caught | trembles | nothing
+
+// A hook that was dropped.
+pub data Cast { turn: Turn, boat: Int, square: Square, bite: Bite }
+
+pub type Outcome = hooked | dawn | out_of_hooks
+
+pub type Game {
+  pub readonly water: Water,
+  pub readonly turn: Turn = 0,  // the last one that was played
+  pub readonly bell: Square,
+  pub readonly bell_plan: Plan? = none,
+  pub readonly boats: List<Boat>,
+  pub readonly casts: List<Cast> = [],
+}
+  claim can_follow(@water.chart, @bell, @bell_plan, bell_speed)
+  claim every boat in @boats { is_sound(@water.chart, boat) }
+
+  // The bell has tolled in one of the last three turns.
+  claim @turn == 0
+    or @water.tolls.last() is some(toll)
+      and (@turn - 2) * beats_per_turn <= toll.struck_at <= @turn * beats_per_turn
+
+  // Whatever anyone does, the sounds that are on their way stay as they are.
+  claim every method { water.keeps_sounds((old self).water, @water) }
+
+spec fn can_follow(chart: Lake, from: Square, plan: Plan?, speed: Int) -> Bool {
+  chart.is_wet(from)
+    and if plan is some(next) {
+      chart.is_wet(next.to) and distance(from, next.to) <= speed
+    } else {
+      true
+    }
+}
+
+spec fn is_sound(chart: Lake, boat: Boat) -> Bool {
+  can_follow(chart, boat.square, boat.plan, boat_speed)
+    and if boat.plan is some(next) and next.acts { boat.hooks > 0 } else { true }
+}
+
+pub fn new(chart: Lake, bell: Square, docks: [Square]) -> Game {
+  require chart.is_wet(bell), not docks.is_empty(), docks.all(dock => chart.is_wet(dock))
+
+  hooks = fleet_hooks.ceil_div(docks.size)
+  Game { water: water.calm(chart), bell, boats: docks.map(square => Boat { square, hooks }) }
+}
+
+fn make_plan(chart: Lake, from: Square, order: Order, speed: Int) -> Plan {
+  proved require chart.is_wet(from)
+  claim if succeeds {
+    can_follow(chart, from, result, speed) and result.acts == order.acts
+  }
+
+  if order.steps.size > speed { fail IllegalOrder.too_far }
+  var to = from
+  for taken, direction in order.steps {
+    invariant chart.is_wet(to) and distance(from, to) <= taken
+
+    to = chart.step(to, direction) else fail IllegalOrder.aground
+  }
+
+  Plan { to, acts: order.acts }
+}
+
+pub fn Game.must_toll(self) -> Bool {
+  latest = @water.tolls.last() else return true
+  @turn == 0 or @turn + 1 - latest.struck_at / beats_per_turn >= toll_interval
+}
+
+// A new order replaces one that was given earlier in the turn.
+pub fn Game.order_bell(edit self, order: Order) {
+  @bell_plan = make_plan(@water.chart, @bell, order, bell_speed)
+}
+
+pub fn Game.order_boat(edit self, number: Int, order: Order) {
+  if order.acts and @boats[number].hooks == 0 { fail IllegalOrder.no_hooks }
+  @boats[number].plan = make_plan(@water.chart, @boats[number].square, order, boat_speed)
+}
+
+pub fn Game.outcome(self) -> Outcome? {
+  if @casts.any(cast => cast.bite is :caught) { return :hooked }
+  if @boats.all(boat => boat.hooks == 0) { return :out_of_hooks }
+  if @turn == last_turn { :dawn } else { none }
+}
+
+// Whoever has no plan stays where they are.
+pub fn Game.play_turn(edit self) {
+  require @outcome() is none
+  claim @turn == old @turn + 1 and @boats.size == (old @boats).size
+  claim distance(old @bell, @bell) <= 1
+  claim every number, boat in @boats { distance((old @boats)[number].square, boat.square) <= 2 }
+
+  // The boats win exactly when one of them drops a hook within a square of where the bell now is.
+  claim (@outcome() == :hooked) == any boat in old @boats { is_hooking(boat, @bell) }
+
+  // A toll comes from where the bell now is.
+  claim every i in (old @water).tolls.size..@water.tolls.size {
+    @water.tolls[i].origin == @bell and @water.tolls[i].struck_at == first_beat(@turn)
+  }
+
+  // Each boat hears what reaches it this turn, on the square that it has rowed to.
+  claim every number, boat in @boats { has_missed_nothing(@water, number, boat.square, @turn) }
+  claim are_heard_aboard(@water, (old @water).arrivals.size, @boats, @turn)
+
+  turn = @turn + 1
+  plan = @bell_plan else Plan { to: @bell, acts: false }
+  if plan.acts or @must_toll() { @water.strike(plan.to, first_beat(turn)) }
+  @turn = turn
+  @bell = plan.to
+  @bell_plan = none
+  @casts.append(cast_hooks(@boats, turn, @bell))
+  @boats = @boats.map(boat => boat.moved())
+  listen(edit @water, @boats, turn)
+}
+
+spec fn is_hooking(boat: Boat, bell: Square) -> Bool {
+  boat.plan is some(plan) and plan.acts and distance(plan.to, bell) <= 1
+}
+
+fn Boat.moved(self) -> Boat {
+  plan = @plan else return self
+  Boat { square: plan.to, hooks: if plan.acts { @hooks - 1 } else { @hooks } }
+}
+
+fn cast_hooks(boats: [Boat], turn: Turn, bell: Square) -> List<Cast> {
+  claim result.any(cast => cast.bite is :caught) == any boat in boats { is_hooking(boat, bell) }
+
+  var casts = List<Cast>()
+  for number, boat in boats {
+    invariant casts.any(cast => cast.bite is :caught)
+      == any i in 0..number { is_hooking(boats[i], bell) }
+
+    if boat.plan is some(plan) and plan.acts {
+      casts.push(Cast { turn, boat: number, square: plan.to, bite: judge(plan.to, bell) })
+    }
+  }
+
+  casts
+}
+
+fn judge(hook: Square, bell: Square) -> Bite {
+  gap = distance(hook, bell)
+  if gap <= hook_reach { :caught } else if gap <= tremble_reach { :trembles } else { :nothing }
+}
+
+fn listen(edit waters: Water, boats: [Boat], turn: Turn) {
+  claim waters.chart == (old waters).chart and waters.tolls == (old waters).tolls
+  claim every number, boat in boats { has_missed_nothing(waters, number, boat.square, turn) }
+  claim are_heard_aboard(waters, (old waters).arrivals.size, boats, turn)
+
+  for number, boat in boats {
+    invariant waters.chart == (old waters).chart and waters.tolls == (old waters).tolls
+    invariant every done in 0..number { has_missed_nothing(waters, done, boats[done].square, turn) }
+    invariant are_heard_aboard(waters, (old waters).arrivals.size, boats, turn)
+
+    waters.listen(number, boat.square, first_beat(turn), first_beat(turn) + beats_per_turn)
+  }
+}
+
+spec fn has_missed_nothing(waters: Water, boat: Int, square: Square, turn: Turn) -> Bool {
+  every number in 0..waters.tolls.size {
+    if water.has_reached(
+      waters.chart,
+      waters.tolls[number],
+      square,
+      first_beat(turn) + beats_per_turn - 1,
+    ) {
+      waters.has_heard(boat, number)
+    }
+  }
+}
+
+// Each arrival from position `first` on was heard in this turn, where its boat now lies.
+spec fn are_heard_aboard(waters: Water, first: Size, boats: [Boat], turn: Turn) -> Bool {
+  first <= waters.arrivals.size and every i in first..waters.arrivals.size {
+    arrival = waters.arrivals[i]
+    0 <= arrival.boat < boats.size
+      and arrival.square == boats[arrival.boat].square
+      and first_beat(turn) <= arrival.hearing.at < first_beat(turn) + beats_per_turn
+  }
+}
