@@ -32,6 +32,9 @@ pub type Bite = caught | trembles | nothing
 // A hook that was dropped.
 pub data Cast { turn: Turn, boat: Int, square: Square, bite: Bite }
 
+// Where everyone was at the end of a turn.
+pub data Scene { bell: Square, boats: List<Square> }
+
 pub type Outcome = hooked | dawn | out_of_hooks
 
 pub type Game {
@@ -41,7 +44,9 @@ pub type Game {
   pub readonly bell_plan: Plan? = none,
   pub readonly boats: List<Boat>,
   pub readonly casts: List<Cast> = [],
+  pub readonly scenes: List<Scene>,  // one for each turn, from turn 0
 }
+  claim @scenes.size == @turn + 1
   claim can_follow(@water.chart, @bell, @bell_plan, bell_speed)
   claim every boat in @boats { is_sound(@water.chart, boat) }
 
@@ -71,7 +76,12 @@ pub fn new(chart: Lake, bell: Square, docks: [Square]) -> Game {
   require chart.is_wet(bell), not docks.is_empty(), docks.all(dock => chart.is_wet(dock))
 
   hooks = fleet_hooks.ceil_div(docks.size)
-  Game { water: water.calm(chart), bell, boats: docks.map(square => Boat { square, hooks }) }
+  Game {
+    water: water.calm(chart),
+    bell,
+    boats: docks.map(square => Boat { square, hooks }),
+    scenes: [Scene { bell, boats: docks }],
+  }
 }
 
 fn make_plan(chart: Lake, from: Square, order: Order, speed: Int) -> Plan {
@@ -139,6 +149,7 @@ pub fn Game.play_turn(edit self) {
   @bell_plan = none
   @casts.append(cast_hooks(@boats, turn, @bell))
   @boats = @boats.map(boat => boat.moved())
+  @scenes.push(Scene { bell: @bell, boats: @boats.map(boat => boat.square) })
   listen(edit @water, @boats, turn)
 }
 

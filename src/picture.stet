@@ -1,0 +1,57 @@
+// Draws a lake in plain ASCII, with a character for each square.
+import arrays
+import ./game { Turn }
+import ./lake { Direction, Lake, Square, Terrain, area, height, width }
+import ./sound
+import ./water { Toll }
+
+pub type Picture { marks: [Char; area] }
+
+table symbol(terrain: Terrain) -> Char {
+  :water => '.'
+  :weed  => '"'
+  :land  => '#'
+}
+
+pub fn of_lake(chart: Lake) -> Picture {
+  Picture { marks: arrays.map(chart.terrain, terrain => symbol(terrain)) }
+}
+
+pub fn Picture.mark(edit self, square: Square, mark: Char) { @marks[square] = mark }
+
+// Boats are numbered from 0 in the code, and from 1 for the players.
+pub fn Picture.mark_boat(edit self, square: Square, boat: Int) {
+  @mark(square, Char(u8('1' + boat)))
+}
+
+// The furthest squares that a toll has reached by the end of a turn.
+pub fn ring(chart: Lake, toll: Toll, turn: Turn) -> List<Square> {
+  beats = game.first_beat(turn) + game.beats_per_turn - 1 - toll.struck_at
+  var squares = List<Square>()
+  for square in 0..area {
+    is_edge = sound.is_within(toll.delays, square, beats) and Direction.all.any(direction => {
+      not direction.is_diagonal()
+        and chart.step(square, direction) is some(next)
+        and not sound.is_within(toll.delays, next, beats)
+    })
+
+    if is_edge { squares.push(square) }
+  }
+
+  squares
+}
+
+// Puts a line of the panel beside each row.
+pub fn Picture.beside(self, panel: [Text]) -> Text {
+  require panel.size <= height
+
+  var text = "  "
+  for column in 0..width { text.add(" {lake.column_letter(column)}") }
+  for row in 0..height {
+    text.add("\n" + "{row + 1}".pad_start(2))
+    for column in 0..width { text.add(" {@marks[lake.square_at(column, row)]}") }
+    if panel.get(row) is some(line) and not line.is_empty() { text.add("  {line}") }
+  }
+
+  text
+}
