@@ -1,4 +1,6 @@
 // The lines that a player can type.
+import ./game { Order }
+import ./lake { Direction }
 
 // Everyone sees a name, so it mustn't be able to pass for a message.
 pub type Name = Text where 1 <= it.size <= 16 and it.bytes.all(b => b is 'a'..='z' | '0'..='9')
@@ -6,7 +8,15 @@ pub type Name = Text where 1 <= it.size <= 16 and it.bytes.all(b => b is 'a'..='
 pub type Command = join(room: Name, name: Name) | leave | help | quit | in_room(RoomCommand)
 
 // The commands that only make sense once a player has joined a room.
-pub type RoomCommand = who | say(Text)
+pub type RoomCommand =
+  | who
+  | say(Text)
+  | be_bell
+  | be_boat
+  | start(lake: Text?)
+  | in_game(GameCommand)
+
+pub type GameCommand = look | crew(Text) | wait | bell_order(Order) | boat_order(Order)
 
 // A line that can't be obeyed. It changes nothing, and only its sender is told the reason.
 pub data Refusal { reason: Text }
@@ -14,10 +24,18 @@ pub data Refusal { reason: Text }
 pub fn refusal(reason: Str) -> Refusal { Refusal { reason } }
 
 pub const help = """
-  join ROOM NAME   enter a room, which is made if it's new
-  who              list the players in your room
-  say TEXT         talk to everyone in the room
-  leave, quit      leave the room, or the server
+  join ROOM NAME    enter a room, which is made if it's new
+  bell, boat        take the bell, or give it up (if nobody takes it, lots are drawn)
+  start [LAKE]      begin a game for 2 to 5, on stillwater, horseshoe or skerries
+  row DIR [DIR]     boat: take one or two steps, each n, ne, e, se, s, sw, w or nw
+  hook [DIR [DIR]]  boat: take any such steps, and then drop a hook
+  creep DIR         bell: take one step
+  toll [DIR]        bell: take any such step, and then toll
+  wait              stay where you are this turn
+  look, who         show the lake, or the players in your room
+  say TEXT          talk to everyone in the room
+  crew TEXT         talk to the other boats only
+  leave, quit       leave the room, or the server
   """
 
 pub fn parse(line: [u8]) -> Command {
@@ -30,7 +48,8 @@ pub fn parse(line: [u8]) -> Command {
 
   message = (text.trim().cut(' ').1 else "").trim()
   lowered = text.lower_ascii()
-  match lowered.words().list() {
+  words = lowered.words().list()
+  match words {
     ["join", room, name] => :join(parse_name(room), parse_name(name))
     ["join", ..] => fail refusal("Type: join ROOM NAME")
     ["leave"] => :leave
@@ -38,8 +57,33 @@ pub fn parse(line: [u8]) -> Command {
     ["quit"] => :quit
     ["who"] => :in_room(:who)
     ["say", _, ..] => :in_room(:say(message))
+    ["bell"] => :in_room(:be_bell)
+    ["boat"] => :in_room(:be_boat)
+    ["start"] => :in_room(:start(none))
+    ["start", lake] => :in_room(:start(lake))
+    else => :in_room(:in_game(parse_game_command(words, message)))
+  }
+}
+
+fn parse_game_command(words: [Str], message: Str) -> GameCommand {
+  match words {
+    ["look"] => :look
+    ["crew", _, ..] => :crew(message)
+    ["wait"] => :wait
+    ["row" | "creep"] => fail refusal("Which way? Add a direction, such as n or se.")
+    ["row" | "hook", ..] => :boat_order(parse_order(words[1..], words[0] == "hook"))
+    ["creep" | "toll", ..] => :bell_order(parse_order(words[1..], words[0] == "toll"))
     else => fail refusal("That isn't a command. Type help for the list.")
   }
+}
+
+fn parse_order(directions: [Str], acts: Bool) -> Order {
+  steps = directions.map(word => {
+    Direction.all.first_where(direction => word == direction.name or word == direction.title)
+      else fail refusal("A direction is n, ne, e, se, s, sw, w or nw.")
+  })
+
+  Order { steps, acts }
 }
 
 fn parse_name(word: Str) -> Name {

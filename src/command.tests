@@ -1,9 +1,22 @@
 expect parse("  JOIN Mere Ann2 ") == :join("mere", "ann2")
 expect parse("Say  Over  here! ") == :in_room(:say("Over  here!"))
 
+expect parse("hook NE north")
+  == :in_room(:in_game(:boat_order(Order { steps: [:ne, :n], acts: true })))
+
+expect parse("creep w") == :in_room(:in_game(:bell_order(Order { steps: [:w] })))
+
 test "a malformed line is refused" {
-  line =
-    each("say", "join mere", "join mere a<b", "join mere abcdefghijklmnopq", "who else", "swim")
+  line = each(
+    "say",
+    "join mere",
+    "join mere a<b",
+    "join mere abcdefghijklmnopq",
+    "who else",
+    "swim",
+    "row",
+    "toll up",
+  )
   expect parse(line) fails Refusal { .. }
 }
 

@@ -2,6 +2,9 @@
 // race can be repeated. Each connection is named after its player.
 import tasks
 import server/scenarios { checkpoint, close, send_sigterm, write_bytes }
+import ./charts
+import ./lake { Direction, Square, square_name }
+import ./sound
 
 fn with_server(scenario: fn()) {
   scenarios.run(main, settings: ["--listen", "127.0.0.1:8090"], scenario)
@@ -21,6 +24,27 @@ fn gather(room: Str, players: [Str]) {
   }
 
   for player in players { _ = receive(player) }
+}
+
+// Starts a game on stillwater with the first player as the bell, and returns what each is shown.
+fn start_game(players: [Str]) -> List<Text> {
+  gather("mere", players)
+  _ = send(players[0], "bell")
+  first = send(players[0], "start stillwater")
+  [first] + players[1..].map(player => receive(player))
+}
+
+// The square whose name follows the last `label` on a screen.
+fn square_after(screen: Str, label: Str) -> Square {
+  rest = screen.split_text(label).last() else panic("a split has a part")
+  name = rest.split_in(ascii_set(",\n")).first() else panic("a split has a part")
+  List.filled_by(lake.area, square => square_name(square)).find(name)
+    else panic("no square after {label}")
+}
+
+// The first step of the quickest way across stillwater.
+fn step_toward(from: Square, to: Square) -> Direction {
+  sound.bearing(charts.lakes[0], sound.delays_from(charts.lakes[0], to), from)
 }
 
 test "players talk within their own room" with scenarios {
@@ -78,5 +102,97 @@ test "a shutdown tells the players, and doesn't wait for them" with scenarios {
     send_sigterm()
     expect receive("ann") == "! The server is shutting down.\n"
     expect since.exit_codes() == [0]
+  })
+}
+
+test "a game needs two players and has one bell, and nobody joins it partway" with scenarios {
+  with_server(() => {
+    gather("mere", ["ann"])
+    expect send("ann", "start") == "! A game takes a bell and at least one boat.\n"
+    expect send("ann", "wait") == "! No game is under way. Type start to begin one.\n"
+    expect send("ann", "bell") == "ann will be the bell.\n"
+    expect send("bob", "join mere bob").contains("Here: ann (bell), bob.")
+    expect send("bob", "bell") == "! ann has taken the bell.\n"
+    expect send("ann", "boat").ends_with("ann gives up the bell.\n")
+    expect send("ann", "start pond") == "! The lakes are stillwater, horseshoe, skerries.\n"
+    screens = [send("ann", "start"), receive("bob")]
+    expect screens.count(screen => screen.contains("You are the bell")) == 1
+    expect screens.count(screen => screen.contains("You are boat 1")) == 1
+    expect send("bob", "start") == "! A game is under way.\n"
+    expect send("cat", "join mere cat").ends_with("! A game is under way in that room.\n")
+  })
+}
+
+test "orders are secret and can be changed, and the turn waits for the last one" with scenarios {
+  with_server(() => {
+    _ = start_game(["ann", "bob", "cat"])
+    expect send("bob", "toll") == "! You're a boat. You can row, hook or wait.\n"
+    expect send("ann", "hook") == "! You're the bell. You can creep, toll or wait.\n"
+    expect send("bob", "hook").ends_with(" and drop a hook. Waiting for ann, cat.\n")
+    expect send("ann", "wait").ends_with(" and toll. Waiting for cat.\n")
+    expect send("bob", "wait").starts_with("You will stay at ")
+    expect receive("cat") == ""
+    news = send("cat", "wait")
+    expect news.contains("== Turn 1 ==") and not news.contains("drops a hook")
+  })
+}
+
+test "the bell can't hear the crew" with scenarios {
+  with_server(() => {
+    _ = start_game(["ann", "bob", "cat"])
+    expect send("bob", "crew Go west") == "<bob to crew> Go west\n"
+    expect receive("cat") == "<bob to crew> Go west\n"
+    expect send("ann", "crew Hello") == "! Only the boats have a crew.\n"
+  })
+}
+
+test "orders that are given at once play the turn once" with scenarios {
+  with_server(() => {
+    players = ["ann", "bob", "cat"]
+    _ = start_game(players)
+    replies = simulate(only: [], () => tasks.map(players, player => send(player, "wait")))
+    for number, player in players {
+      seen = replies[number] + receive(player)
+      expect seen.count("== Turn") == 1 and seen.contains("Turn 2 of 24.")
+    }
+  })
+}
+
+test "a boat that rows to the bell and hooks it wins" with scenarios {
+  with_server(() => {
+    screens = start_game(["ann", "bob"])
+    bell = square_after(screens[0], "@ you, at ")
+    var boat = square_after(screens[1], "bob at ")
+    while lake.distance(boat, bell) > 1 {
+      _ = send("ann", "wait")
+      boat = square_after(send("bob", "row {step_toward(boat, bell).name}"), "bob at ")
+    }
+
+    _ = send("ann", "wait")
+    expect send("bob", "hook").contains("It bites on bronze!")
+    expect receive("ann").contains("The boats win!")
+    expect send("ann", "start").contains("Night falls")
+  })
+}
+
+test "each boat hears each toll once, at its own time, and dawn ends the game" with scenarios {
+  with_server(() => {
+    players = ["ann", "bob", "cat"]
+    var seen = start_game(players)
+    delays = sound.delays_from(charts.lakes[0], square_after(seen[0], "@ you, at "))
+    for _ in 0..24 {
+      for number, player in players { seen[number] += send(player, "wait") }
+    }
+
+    for number in 1..3 {
+      night = (seen[number] + receive(players[number])).cut_text("Dawn breaks")
+      expect night.1 is not none and not night.0.contains("@")
+
+      delay = delays[square_after(night.0, "{number} {players[number]} at ")] else panic("it's wet")
+      due = List.filled_by(8, toll => 10 + 30 * toll + delay).filter(at => at < 250)
+      heard =
+        night.0.lines().filter_map(line => line.strip_prefix("You hear a toll at ")?.cut(',').0)
+      expect heard.join(" ") == due.map(at => "{at / 10}.{at % 10}").join(" ")
+    }
   })
 }

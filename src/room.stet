@@ -1,5 +1,8 @@
 // A room and its players. Its methods send nothing themselves: they add to the mail.
-import ./command { Name, RoomCommand, refusal }
+import ./charts
+import ./command { GameCommand, Name, RoomCommand, refusal }
+import ./lake { Lake }
+import ./round { Round }
 
 const max_players = 5
 
@@ -8,24 +11,34 @@ pub type ClientId = Int
 // Text for one client, without its last newline.
 pub data Letter { to: ClientId, text: Text }
 
-data Player { id: ClientId, name: Name }
+pub data Player { id: ClientId, name: Name }
 
-pub type Room { players: List<Player> = [] }
+pub type Room {
+  players: List<Player> = [],
+  volunteer: ClientId? = none,  // who has asked to be the bell in the next game
+  round: Round? = none,         // the game that's being played
+}
 
 pub fn new() -> Room { Room {} }
 
 pub fn Room.is_empty(self) -> Bool { @players.is_empty() }
 
 pub fn Room.join(edit self, edit mail: List<Letter>, id: ClientId, name: Name) {
+  if @round is not none { fail refusal("A game is under way in that room.") }
   if @players.size >= max_players { fail refusal("That room is full.") }
   if @players.any(player => player.name == name) { fail refusal("That name is taken there.") }
   @players.push(Player { id, name })
   @tell_all(edit mail, "{name} joins. {@roster()}")
+  if @players.size == 2 {
+    @tell_all(edit mail, "Type bell to be the bell, and start when everyone is here.")
+  }
 }
 
 pub fn Room.leave(edit self, edit mail: List<Letter>, id: ClientId) {
   player = @players.remove(@seat_of(id))
   @tell_all(edit mail, "{player.name} leaves.")
+  if @volunteer == id { @volunteer = none }
+  if @round is not none { @end_round(edit mail, "The game is called off.") }
 }
 
 pub fn Room.obey(edit self, edit mail: List<Letter>, id: ClientId, command: RoomCommand) {
@@ -33,7 +46,73 @@ pub fn Room.obey(edit self, edit mail: List<Letter>, id: ClientId, command: Room
   match command {
     :who => mail.push(Letter { to: id, text: @roster() })
     :say(message) => @tell_all(edit mail, "<{@players[seat].name}> {message}")
+    :be_bell => @choose_bell(edit mail, @players[seat])
+    :be_boat => @choose_boat(edit mail, @players[seat])
+    :start(lake) => @start(edit mail, choose_lake(lake))
+    :in_game(what) => @play(edit mail, id, what)
   }
+}
+
+fn Room.choose_bell(edit self, edit mail: List<Letter>, player: Player) {
+  @refuse_during_game()
+  if @volunteer is some(other) and other != player.id {
+    fail refusal("{@players[@seat_of(other)].name} has taken the bell.")
+  }
+
+  @volunteer = player.id
+  @tell_all(edit mail, "{player.name} will be the bell.")
+}
+
+fn Room.choose_boat(edit self, edit mail: List<Letter>, player: Player) {
+  @refuse_during_game()
+  if @volunteer != player.id { fail refusal("You haven't taken the bell.") }
+  @volunteer = none
+  @tell_all(edit mail, "{player.name} gives up the bell.")
+}
+
+fn choose_lake(wanted: Text?) -> Lake {
+  name = wanted else return charts.lakes[Random.below(charts.lakes.size)]
+  charts.lakes.first_where(chart => chart.name == name)
+    else fail refusal("The lakes are {charts.lakes.map(chart => chart.name).join(", ")}.")
+}
+
+fn Room.start(edit self, edit mail: List<Letter>, chart: Lake) {
+  @refuse_during_game()
+  if @players.size < 2 { fail refusal("A game takes a bell and at least one boat.") }
+  var rowers = copy @players
+  bell =
+    rowers.remove(if @volunteer is some(id) { @seat_of(id) } else { Random.below(rowers.size) })
+  @round = round.begin(edit mail, chart, bell, rowers)
+  @volunteer = none
+}
+
+fn Room.refuse_during_game(self) {
+  if @round is not none { fail refusal("A game is under way.") }
+}
+
+fn Room.play(edit self, edit mail: List<Letter>, id: ClientId, command: GameCommand) {
+  edit current = @round else fail refusal("No game is under way. Type start to begin one.")
+  match command {
+    :look => current.look(edit mail, id)
+    :crew(message) => current.tell_crew(edit mail, id, message)
+    :wait => current.wait(edit mail, id)
+    :bell_order(order) => current.order_bell(edit mail, id, order)
+    :boat_order(order) => current.order_boat(edit mail, id, order)
+  }
+
+  @advance(edit mail)
+}
+
+// Plays the turn if everyone is ready, and ends the game if it's over.
+fn Room.advance(edit self, edit mail: List<Letter>) {
+  edit current = @round else return
+  if current.is_ready() { current.play_turn(edit mail) }
+  if current.ending() is some(ending) { @end_round(edit mail, ending) }
+}
+
+fn Room.end_round(edit self, edit mail: List<Letter>, ending: Str) {
+  @round = none
+  @tell_all(edit mail, "\n== {ending} ==")
 }
 
 fn Room.seat_of(self, id: ClientId) -> Int {
@@ -42,7 +121,9 @@ fn Room.seat_of(self, id: ClientId) -> Int {
 }
 
 fn Room.roster(self) -> Text {
-  "Here: {@players.map(player => "{player.name}").join(", ")}."
+  names =
+    @players.map(player => "{player.name}{if @volunteer == player.id { " (bell)" } else { "" }}")
+  "Here: {names.join(", ")}."
 }
 
 fn Room.tell_all(self, edit mail: List<Letter>, text: Str) {

@@ -1,0 +1,148 @@
+// A game with its players: who moves which piece, and who is told what.
+import ./command { refusal }
+import ./game { Game, IllegalOrder, Order, Outcome, Plan }
+import ./lake { Lake, Square, area, square_name }
+import ./room { ClientId, Letter, Player }
+import ./screen
+import ./view
+
+const head_start = 5  // The bell starts at least this many squares from every boat.
+
+pub type Round {
+  pub readonly played: Game,
+  bell: Player,
+  rowers: List<Player>,  // by boat
+}
+
+// The boats get random docks, and the bell a random hiding place.
+pub fn begin(edit mail: List<Letter>, chart: Lake, bell: Player, rowers: [Player]) -> Round {
+  var free = copy chart.docks, docks = List<Square>()
+  for _ in rowers { docks.push(free.remove(Random.below(free.size))) }
+
+  var hiding_places = List<Square>()
+  for square in 0..area {
+    is_far = docks.all(dock => lake.distance(dock, square) >= head_start)
+    if is_far and chart.is_wet(square) { hiding_places.push(square) }
+  }
+
+  played = game.new(chart, hiding_places[Random.below(hiding_places.size)], docks)
+  round = Round { played, bell, rowers }
+  for player in round.players() {
+    mail.push(Letter {
+      to: player.id,
+      text: "\n== Night falls on {chart.name}. {bell.name} is the bell. ==",
+    })
+
+    round.look(edit mail, player.id)
+  }
+
+  round
+}
+
+fn Round.players(self) -> List<Player> { [@bell] + @rowers }
+
+pub fn Round.rower_names(self) -> List<Text> { @rowers.map(rower => "{rower.name}") }
+
+// Returns none for the bell.
+fn Round.boat_of(self, id: ClientId) -> Int? {
+  if id == @bell.id { return none }
+  @rowers.find_where(rower => rower.id == id) else panic("everyone in the room is in its game")
+}
+
+pub fn Round.look(self, edit mail: List<Letter>, id: ClientId) {
+  turn = "Turn {@played.turn + 1} of {game.last_turn}."
+  text = if @boat_of(id) is some(boat) {
+    map = screen.boat_map(view.from_boat(@played, boat), @rower_names())
+    "{map}\n{turn} You are boat {boat + 1}: row, hook or wait?"
+  } else {
+    map = screen.bell_map(@played, @rower_names())
+    duty = if @played.must_toll() { " You will toll, whichever you choose." } else { "" }
+    "{map}\n{turn} You are the bell: creep, toll or wait?{duty}"
+  }
+
+  mail.push(Letter { to: id, text })
+}
+
+pub fn Round.tell_crew(self, edit mail: List<Letter>, id: ClientId, message: Str) {
+  sender = @rowers[@boat_of(id) else fail refusal("Only the boats have a crew.")]
+  for rower in @rowers {
+    mail.push(Letter { to: rower.id, text: "<{sender.name} to crew> {message}" })
+  }
+}
+
+pub fn Round.order_bell(edit self, edit mail: List<Letter>, id: ClientId, order: Order) {
+  if id != @bell.id { fail refusal("You're a boat. You can row, hook or wait.") }
+  @played.order_bell(order) catch illegal { fail refusal(explain(illegal)) }
+  plan = @played.bell_plan else panic("the order was taken")
+  deed = if plan.acts or @played.must_toll() { " and toll" } else { "" }
+  @confirm(edit mail, id, "You will {describe_move("creep", @played.bell, plan)}{deed}.")
+}
+
+pub fn Round.order_boat(edit self, edit mail: List<Letter>, id: ClientId, order: Order) {
+  number = @boat_of(id) else fail refusal("You're the bell. You can creep, toll or wait.")
+  @played.order_boat(number, order) catch illegal { fail refusal(explain(illegal)) }
+  boat = @played.boats[number]
+  plan = boat.plan else panic("the order was taken")
+  deed = if plan.acts { " and drop a hook" } else { "" }
+  @confirm(edit mail, id, "You will {describe_move("row", boat.square, plan)}{deed}.")
+}
+
+pub fn Round.wait(edit self, edit mail: List<Letter>, id: ClientId) {
+  if id == @bell.id {
+    @order_bell(edit mail, id, Order {})
+  } else {
+    @order_boat(edit mail, id, Order {})
+  }
+}
+
+table explain(illegal: IllegalOrder) -> Str {
+  :too_far  => "That's too far. A boat takes up to two steps, and the bell one."
+  :aground  => "Land is in the way. You can't cut its corners either."
+  :no_hooks => "You have no hooks left."
+}
+
+fn describe_move(verb: Str, from: Square, plan: Plan) -> Text {
+  if plan.to == from { "stay at {square_name(from)}" } else { "{verb} to {square_name(plan.to)}" }
+}
+
+fn Round.confirm(self, edit mail: List<Letter>, id: ClientId, text: Str) {
+  awaited = @awaited().map(player => "{player.name}")
+  rest = if awaited.is_empty() { "" } else { " Waiting for {awaited.join(", ")}." }
+  mail.push(Letter { to: id, text: "{text}{rest}" })
+}
+
+// The players who have yet to give an order this turn.
+fn Round.awaited(self) -> List<Player> {
+  var players = List<Player>()
+  if @played.bell_plan is none { players.push(@bell) }
+  for number, rower in @rowers {
+    if @played.boats[number].plan is none { players.push(rower) }
+  }
+
+  players
+}
+
+pub fn Round.is_ready(self) -> Bool { @awaited().is_empty() }
+
+pub fn Round.play_turn(edit self, edit mail: List<Letter>) {
+  @played.play_turn()
+  for player in @players() {
+    news = if @boat_of(player.id) is some(boat) {
+      screen.boat_news(view.from_boat(@played, boat), @rower_names())
+    } else {
+      screen.bell_news(@played, @rower_names())
+    }
+
+    mail.push(Letter { to: player.id, text: "\n== Turn {@played.turn} ==\n{news.join("\n")}" })
+    if @ending() is none { @look(edit mail, player.id) }
+  }
+}
+
+// Says who won, once the game is over.
+pub fn Round.ending(self) -> Text? { announce(try @played.outcome()) }
+
+table announce(outcome: Outcome) -> Str {
+  :hooked       => "The bell is hauled up, streaming weed. The boats win!"
+  :dawn         => "Dawn breaks, and the lake keeps its bell. The bell wins!"
+  :out_of_hooks => "The boats have no hooks left. The bell wins!"
+}
