@@ -116,6 +116,11 @@ pub fn Game.order_boat(edit self, number: Int, order: Order) {
   @boats[number].plan = make_plan(@water.chart, @boats[number].square, order, boat_speed)
 }
 
+// The boat stays where it is, and its hooks are lost.
+pub fn Game.abandon_boat(edit self, number: Int) {
+  @boats[number] = Boat { square: @boats[number].square, hooks: 0 }
+}
+
 pub fn Game.outcome(self) -> Outcome? {
   if @casts.any(cast => cast.bite is :caught) { return :hooked }
   if @boats.all(boat => boat.hooks == 0) { return :out_of_hooks }

@@ -196,3 +196,39 @@ test "each boat hears each toll once, at its own time, and dawn ends the game" w
     }
   })
 }
+
+test "a side that leaves loses" with scenarios {
+  with_server(() => {
+    _ = start_game(["ann", "bob"])
+    (leaver, stayer, verdict) =
+      each(("ann", "bob", "The boats win!"), ("bob", "ann", "The bell wins!"))
+    _ = send(stayer, "wait")
+    close(leaver)
+    seen = receive(stayer)
+    expect seen.contains(verdict) and not seen.contains("== Turn")
+  })
+}
+
+test "the game goes on without a boat that leaves, and its player hears no more of it"
+    with scenarios {
+  with_server(() => {
+    _ = start_game(["ann", "bob", "cat"])
+    _ = send("ann", "wait")
+    _ = send("bob", "wait")
+    expect send("cat", "leave") == "You leave mere.\n"
+    seen = receive("bob")
+    expect seen.contains("Turn 2 of 24.") and seen.contains(", 0 hooks")
+    expect send("bob", "crew Alone now") == "<bob to crew> Alone now\n"
+    expect send("bob", "wait").ends_with("Waiting for ann.\n")
+    expect receive("cat") == ""
+  })
+}
+
+test "players who leave as the last order comes in leave an empty room" with scenarios {
+  with_server(() => {
+    players = ["ann", "bob", "cat"]
+    _ = start_game(players)
+    _ = simulate(only: [], () => tasks.map(players, player => send(player, "wait\nleave")))
+    expect send("dan", "join mere dan").ends_with("Here: dan.\n")
+  })
+}

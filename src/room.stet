@@ -38,7 +38,8 @@ pub fn Room.leave(edit self, edit mail: List<Letter>, id: ClientId) {
   player = @players.remove(@seat_of(id))
   @tell_all(edit mail, "{player.name} leaves.")
   if @volunteer == id { @volunteer = none }
-  if @round is not none { @end_round(edit mail, "The game is called off.") }
+  if edit @round is some(current) { current.leave(id) }
+  @advance(edit mail)
 }
 
 pub fn Room.obey(edit self, edit mail: List<Letter>, id: ClientId, command: RoomCommand) {
@@ -106,7 +107,7 @@ fn Room.play(edit self, edit mail: List<Letter>, id: ClientId, command: GameComm
 // Plays the turn if everyone is ready, and ends the game if it's over.
 fn Room.advance(edit self, edit mail: List<Letter>) {
   edit current = @round else return
-  if current.is_ready() { current.play_turn(edit mail) }
+  if current.ending() is none and current.is_ready() { current.play_turn(edit mail) }
   if current.ending() is some(ending) { @end_round(edit mail, ending) }
 }
 

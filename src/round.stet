@@ -12,6 +12,7 @@ pub type Round {
   pub readonly played: Game,
   bell: Player,
   rowers: List<Player>,  // by boat
+  departed: List<ClientId> = [],
 }
 
 // The boats get random docks, and the bell a random hiding place.
@@ -39,7 +40,11 @@ pub fn begin(edit mail: List<Letter>, chart: Lake, bell: Player, rowers: [Player
   round
 }
 
-fn Round.players(self) -> List<Player> { [@bell] + @rowers }
+fn Round.players(self) -> List<Player> {
+  ([@bell] + @rowers).filter(player => not @departed.has(player.id))
+}
+
+fn Round.crew(self) -> List<Player> { @rowers.filter(rower => not @departed.has(rower.id)) }
 
 pub fn Round.rower_names(self) -> List<Text> { @rowers.map(rower => "{rower.name}") }
 
@@ -65,7 +70,7 @@ pub fn Round.look(self, edit mail: List<Letter>, id: ClientId) {
 
 pub fn Round.tell_crew(self, edit mail: List<Letter>, id: ClientId, message: Str) {
   sender = @rowers[@boat_of(id) else fail refusal("Only the boats have a crew.")]
-  for rower in @rowers {
+  for rower in @crew() {
     mail.push(Letter { to: rower.id, text: "<{sender.name} to crew> {message}" })
   }
 }
@@ -116,7 +121,7 @@ fn Round.awaited(self) -> List<Player> {
   var players = List<Player>()
   if @played.bell_plan is none { players.push(@bell) }
   for number, rower in @rowers {
-    if @played.boats[number].plan is none { players.push(rower) }
+    if @played.boats[number].plan is none and not @departed.has(rower.id) { players.push(rower) }
   }
 
   players
@@ -138,8 +143,17 @@ pub fn Round.play_turn(edit self, edit mail: List<Letter>) {
   }
 }
 
+pub fn Round.leave(edit self, id: ClientId) {
+  if @boat_of(id) is some(boat) { @played.abandon_boat(boat) }
+  @departed.push(id)
+}
+
 // Says who won, once the game is over.
-pub fn Round.ending(self) -> Text? { announce(try @played.outcome()) }
+pub fn Round.ending(self) -> Text? {
+  if @departed.has(@bell.id) { return "The bell has left the game. The boats win!" }
+  if @crew().is_empty() { return "The boats have all gone home. The bell wins!" }
+  announce(try @played.outcome())
+}
 
 table announce(outcome: Outcome) -> Str {
   :hooked       => "The bell is hauled up, streaming weed. The boats win!"
