@@ -1,7 +1,7 @@
 // These tests run the real main on a simulated network and clock, so a wait takes no time and a
 // race can be repeated. Each connection is named after its player.
 import tasks
-import server/scenarios { checkpoint, close, send_sigterm, write_bytes }
+import server/scenarios { checkpoint, close, send_sigterm, wait, write_bytes }
 import ./charts
 import ./lake { Direction, Square, square_name }
 import ./sound
@@ -153,7 +153,7 @@ test "orders that are given at once play the turn once" with scenarios {
     replies = simulate(only: [], () => tasks.map(players, player => send(player, "wait")))
     for number, player in players {
       seen = replies[number] + receive(player)
-      expect seen.count("== Turn") == 1 and seen.contains("Turn 2 of 24.")
+      expect seen.count("== Turn") == 1 and seen.contains("Turn 2 of 24,")
     }
   })
 }
@@ -217,7 +217,7 @@ test "the game goes on without a boat that leaves, and its player hears no more 
     _ = send("bob", "wait")
     expect send("cat", "leave") == "You leave mere.\n"
     seen = receive("bob")
-    expect seen.contains("Turn 2 of 24.") and seen.contains(", 0 hooks")
+    expect seen.contains("Turn 2 of 24,") and seen.contains(", 0 hooks")
     expect send("bob", "crew Alone now") == "<bob to crew> Alone now\n"
     expect send("bob", "wait").ends_with("Waiting for ann.\n")
     expect receive("cat") == ""
@@ -230,5 +230,27 @@ test "players who leave as the last order comes in leave an empty room" with sce
     _ = start_game(players)
     _ = simulate(only: [], () => tasks.map(players, player => send(player, "wait\nleave")))
     expect send("dan", "join mere dan").ends_with("Here: dan.\n")
+  })
+}
+
+test "a turn is played after 90 seconds, with the orders that it has" with scenarios {
+  with_server(() => {
+    expect start_game(["ann", "bob"])[1].contains("Turn 1 of 24, 90s left.")
+    _ = send("bob", "hook")
+    wait(85s)
+    expect receive("bob") == ""
+    wait(5s)
+    expect receive("bob").starts_with("\n== Turn 1 ==\nbob drops a hook at ")
+    expect receive("ann").starts_with("Time is up, so you stay where you are.\n\n== Turn 1 ==\n")
+    wait(85s)
+    expect receive("bob") == ""
+  })
+}
+
+test "a game that nobody plays still reaches dawn" with scenarios {
+  with_server(() => {
+    _ = start_game(["ann", "bob"])
+    for _ in 0..24 { wait(91s) }  // One long wait would skip some of the server's ticks.
+    expect receive("bob").contains("Dawn breaks")
   })
 }

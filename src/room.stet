@@ -14,12 +14,13 @@ pub data Letter { to: ClientId, text: Text }
 pub data Player { id: ClientId, name: Name }
 
 pub type Room {
+  turn_time: Duration,
   players: List<Player> = [],
   volunteer: ClientId? = none,  // who has asked to be the bell in the next game
   round: Round? = none,         // the game that's being played
 }
 
-pub fn new() -> Room { Room {} }
+pub fn new(turn_time: Duration) -> Room { Room { turn_time } }
 
 pub fn Room.is_empty(self) -> Bool { @players.is_empty() }
 
@@ -83,7 +84,7 @@ fn Room.start(edit self, edit mail: List<Letter>, chart: Lake) {
   var rowers = copy @players
   bell =
     rowers.remove(if @volunteer is some(id) { @seat_of(id) } else { Random.below(rowers.size) })
-  @round = round.begin(edit mail, chart, bell, rowers)
+  @round = round.begin(edit mail, chart, bell, rowers, @turn_time)
   @volunteer = none
 }
 
@@ -104,10 +105,15 @@ fn Room.play(edit self, edit mail: List<Letter>, id: ClientId, command: GameComm
   @advance(edit mail)
 }
 
-// Plays the turn if everyone is ready, and ends the game if it's over.
-fn Room.advance(edit self, edit mail: List<Letter>) {
+// Whether `advance` has anything to do.
+pub fn Room.is_due(self, now: MonotonicTime) -> Bool {
+  @round is some(current) and current.is_due(now)
+}
+
+// Plays the turn if everyone is ready or time is up, and ends the game if it's over.
+pub fn Room.advance(edit self, edit mail: List<Letter>) {
   edit current = @round else return
-  if current.ending() is none and current.is_ready() { current.play_turn(edit mail) }
+  if current.ending() is none and current.is_due(Clock.monotonic()) { current.play_turn(edit mail) }
   if current.ending() is some(ending) { @end_round(edit mail, ending) }
 }
 

@@ -13,10 +13,18 @@ pub type Round {
   bell: Player,
   rowers: List<Player>,  // by boat
   departed: List<ClientId> = [],
+  turn_time: Duration,
+  deadline: MonotonicTime,  // when this turn is played without those who have given no order
 }
 
 // The boats get random docks, and the bell a random hiding place.
-pub fn begin(edit mail: List<Letter>, chart: Lake, bell: Player, rowers: [Player]) -> Round {
+pub fn begin(
+  edit mail: List<Letter>,
+  chart: Lake,
+  bell: Player,
+  rowers: [Player],
+  turn_time: Duration,
+) -> Round {
   var free = copy chart.docks, docks = List<Square>()
   for _ in rowers { docks.push(free.remove(Random.below(free.size))) }
 
@@ -27,7 +35,7 @@ pub fn begin(edit mail: List<Letter>, chart: Lake, bell: Player, rowers: [Player
   }
 
   played = game.new(chart, hiding_places[Random.below(hiding_places.size)], docks)
-  round = Round { played, bell, rowers }
+  round = Round { played, bell, rowers, turn_time, deadline: Clock.monotonic() + turn_time }
   for player in round.players() {
     mail.push(Letter {
       to: player.id,
@@ -55,7 +63,8 @@ fn Round.boat_of(self, id: ClientId) -> Int? {
 }
 
 pub fn Round.look(self, edit mail: List<Letter>, id: ClientId) {
-  turn = "Turn {@played.turn + 1} of {game.last_turn}."
+  seconds = max((@deadline - Clock.monotonic()).ms(), 0).ceil_div(1000)
+  turn = "Turn {@played.turn + 1} of {game.last_turn}, {seconds}s left."
   text = if @boat_of(id) is some(boat) {
     map = screen.boat_map(view.from_boat(@played, boat), @rower_names())
     "{map}\n{turn} You are boat {boat + 1}: row, hook or wait?"
@@ -127,11 +136,17 @@ fn Round.awaited(self) -> List<Player> {
   players
 }
 
-pub fn Round.is_ready(self) -> Bool { @awaited().is_empty() }
+pub fn Round.is_due(self, now: MonotonicTime) -> Bool { now >= @deadline or @awaited().is_empty() }
 
 pub fn Round.play_turn(edit self, edit mail: List<Letter>) {
+  late = @awaited()
   @played.play_turn()
+  @deadline = Clock.monotonic() + @turn_time
   for player in @players() {
+    if late.has(player) {
+      mail.push(Letter { to: player.id, text: "Time is up, so you stay where you are." })
+    }
+
     news = if @boat_of(player.id) is some(boat) {
       screen.boat_news(view.from_boat(@played, boat), @rower_names())
     } else {

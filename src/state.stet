@@ -6,6 +6,7 @@ import ./command { Name, RoomCommand, refusal }
 import ./room { ClientId, Letter, Room }
 
 const max_outbox_size = 64 << 10  // A client that falls further behind than this is disconnected.
+const tick = 500ms                // how often the rooms' deadlines are checked
 
 pub const output_added = tasks.Notify.new()
 
@@ -22,6 +23,7 @@ pub type State {
   clients: Table<ClientId, Client> = Table(),
   rooms: Table<Text, Room> = Table(),
   next_id: ClientId = 0,
+  turn_time: Duration,
 }
 
 fn State.visit_tables(edit self, edit visitor: Visitor) {
@@ -29,7 +31,9 @@ fn State.visit_tables(edit self, edit visitor: Visitor) {
   @rooms.visit(edit visitor)
 }
 
-pub fn new() -> SharedState<State> { shared_state.new(State {}, State.visit_tables) }
+pub fn new(turn_time: Duration) -> SharedState<State> {
+  shared_state.new(State { turn_time }, State.visit_tables)
+}
 
 pub fn State.connect(edit self) -> ClientId {
   id = @next_id
@@ -46,7 +50,7 @@ pub fn State.disconnect(edit self, edit tx: Tx, id: ClientId) {
 pub fn State.join(edit self, edit tx: Tx, id: ClientId, room_name: Name, name: Name) {
   if @clients.at(id).room is not none { fail refusal("Leave this room first.") }
   var mail = List<Letter>()
-  @rooms.get_or_insert(room_name, room.new()).join(edit mail, id, name)
+  @rooms.get_or_insert(room_name, room.new(@turn_time)).join(edit mail, id, name)
   @clients.at_to_edit(id).room = room_name
   @deliver(edit tx, mail)
 }
@@ -61,6 +65,28 @@ pub fn State.obey(edit self, edit tx: Tx, id: ClientId, command: RoomCommand) {
   var mail = List<Letter>()
   name = @room_of(id)
   @rooms.at_to_edit(name).obey(edit mail, id, command)
+  @deliver(edit tx, mail)
+}
+
+// Runs until it's canceled, and does what's due in each room. A panic affects only that room.
+pub fn keep_time() {
+  while tasks.sleep(tick) is :woke {
+    now = Clock.monotonic()
+    due = shared_state.read(Shared, state => state.rooms.keys_where((_, each) => each.is_due(now)))
+    for name in due {
+      tasks.isolated(
+        () => shared_state.change(Shared, (state, tx) => state.advance(edit tx, name))
+      ) catch why {
+        Log.line("room {name} couldn't advance: {why}")
+      }
+    }
+  }
+}
+
+fn State.advance(edit self, edit tx: Tx, name: Str) {
+  var mail = List<Letter>()
+  edit due = @rooms.get_to_edit(name) else return  // Its last player has just left.
+  due.advance(edit mail)
   @deliver(edit tx, mail)
 }
 
