@@ -15,6 +15,8 @@ pub type RoomCommand =
   | be_boat
   | start(lake: Text?)
   | in_game(GameCommand)
+  | replay(turn: Int?)
+  | stop
 
 pub type GameCommand = look | crew(Text) | wait | bell_order(Order) | boat_order(Order)
 
@@ -32,6 +34,8 @@ pub const help = """
   creep DIR         bell: take one step
   toll [DIR]        bell: take any such step, and then toll
   wait              stay where you are this turn
+  replay [TURN]     watch the last game again, or see one turn of it
+  stop              stop the replay
   look, who         show the lake, or the players in your room
   say TEXT          talk to everyone in the room
   crew TEXT         talk to the other boats only
@@ -61,6 +65,9 @@ pub fn parse(line: [u8]) -> Command {
     ["boat"] => :in_room(:be_boat)
     ["start"] => :in_room(:start(none))
     ["start", lake] => :in_room(:start(lake))
+    ["replay"] => :in_room(:replay(none))
+    ["replay", turn] => :in_room(:replay(turn.to_int() else fail refusal("Type: replay [TURN]")))
+    ["stop"] => :in_room(:stop)
     else => :in_room(:in_game(parse_game_command(words, message)))
   }
 }

@@ -2,6 +2,7 @@
 import ./charts
 import ./command { GameCommand, Name, RoomCommand, refusal }
 import ./lake { Lake }
+import ./playback { Playback }
 import ./round { Round }
 
 const max_players = 5
@@ -13,11 +14,13 @@ pub data Letter { to: ClientId, text: Text }
 
 pub data Player { id: ClientId, name: Name }
 
+type Phase = gathering | playing(Round) | finished(Playback)
+
 pub type Room {
   turn_time: Duration,
   players: List<Player> = [],
   volunteer: ClientId? = none,  // who has asked to be the bell in the next game
-  round: Round? = none,         // the game that's being played
+  phase: Phase = :gathering,
 }
 
 pub fn new(turn_time: Duration) -> Room { Room { turn_time } }
@@ -25,7 +28,7 @@ pub fn new(turn_time: Duration) -> Room { Room { turn_time } }
 pub fn Room.is_empty(self) -> Bool { @players.is_empty() }
 
 pub fn Room.join(edit self, edit mail: List<Letter>, id: ClientId, name: Name) {
-  if @round is not none { fail refusal("A game is under way in that room.") }
+  if @phase is :playing(_) { fail refusal("A game is under way in that room.") }
   if @players.size >= max_players { fail refusal("That room is full.") }
   if @players.any(player => player.name == name) { fail refusal("That name is taken there.") }
   @players.push(Player { id, name })
@@ -39,7 +42,8 @@ pub fn Room.leave(edit self, edit mail: List<Letter>, id: ClientId) {
   player = @players.remove(@seat_of(id))
   @tell_all(edit mail, "{player.name} leaves.")
   if @volunteer == id { @volunteer = none }
-  if edit @round is some(current) { current.leave(id) }
+  if edit @phase is :playing(current) { current.leave(id) }
+  if edit @phase is :finished(showing) { showing.stop(id) }
   @advance(edit mail)
 }
 
@@ -52,6 +56,8 @@ pub fn Room.obey(edit self, edit mail: List<Letter>, id: ClientId, command: Room
     :be_boat => @choose_boat(edit mail, @players[seat])
     :start(lake) => @start(edit mail, choose_lake(lake))
     :in_game(what) => @play(edit mail, id, what)
+    :replay(turn) => @replay(edit mail, id, turn)
+    :stop => @stop_replay(edit mail, id)
   }
 }
 
@@ -84,16 +90,17 @@ fn Room.start(edit self, edit mail: List<Letter>, chart: Lake) {
   var rowers = copy @players
   bell =
     rowers.remove(if @volunteer is some(id) { @seat_of(id) } else { Random.below(rowers.size) })
-  @round = round.begin(edit mail, chart, bell, rowers, @turn_time)
+  @phase = :playing(round.begin(edit mail, chart, bell, rowers, @turn_time))
   @volunteer = none
 }
 
 fn Room.refuse_during_game(self) {
-  if @round is not none { fail refusal("A game is under way.") }
+  if @phase is :playing(_) { fail refusal("A game is under way.") }
 }
 
 fn Room.play(edit self, edit mail: List<Letter>, id: ClientId, command: GameCommand) {
-  edit current = @round else fail refusal("No game is under way. Type start to begin one.")
+  :playing(current) =
+    edit @phase else fail refusal("No game is under way. Type start to begin one.")
   match command {
     :look => current.look(edit mail, id)
     :crew(message) => current.tell_crew(edit mail, id, message)
@@ -107,19 +114,41 @@ fn Room.play(edit self, edit mail: List<Letter>, id: ClientId, command: GameComm
 
 // Whether `advance` has anything to do.
 pub fn Room.is_due(self, now: MonotonicTime) -> Bool {
-  @round is some(current) and current.is_due(now)
+  match @phase {
+    :gathering => false
+    :playing(current) => current.is_due(now)
+    :finished(showing) => showing.is_due(now)
+  }
 }
 
-// Plays the turn if everyone is ready or time is up, and ends the game if it's over.
+// Plays the turn if everyone is ready or time is up, ends the game if it's over, and sends the
+// replay's frames as they fall due.
 pub fn Room.advance(edit self, edit mail: List<Letter>) {
-  edit current = @round else return
-  if current.ending() is none and current.is_due(Clock.monotonic()) { current.play_turn(edit mail) }
-  if current.ending() is some(ending) { @end_round(edit mail, ending) }
+  now = Clock.monotonic()
+  if edit @phase is :finished(showing) { showing.advance(edit mail, now) }
+
+  :playing(current) = edit @phase else return
+  if current.ending() is none and current.is_due(now) { current.play_turn(edit mail) }
+  ending = current.ending() else return
+  var showing = playback.new(current.recording())
+  @tell_all(edit mail, "\n== {ending} ==")
+  for player in @players { showing.play(edit mail, player.id) }
+  @phase = :finished(showing)
 }
 
-fn Room.end_round(edit self, edit mail: List<Letter>, ending: Str) {
-  @round = none
-  @tell_all(edit mail, "\n== {ending} ==")
+fn Room.replay(edit self, edit mail: List<Letter>, id: ClientId, turn: Int?) {
+  :finished(showing) = edit @phase else fail refusal("There's no replay until a game has ended.")
+  if turn is some(wanted) {
+    showing.show(edit mail, id, wanted)
+  } else {
+    showing.play(edit mail, id)
+  }
+}
+
+fn Room.stop_replay(edit self, edit mail: List<Letter>, id: ClientId) {
+  :finished(showing) = edit @phase else fail refusal("There's no replay to stop.")
+  showing.stop(id)
+  mail.push(Letter { to: id, text: "The replay is stopped." })
 }
 
 fn Room.seat_of(self, id: ClientId) -> Int {

@@ -2,6 +2,7 @@
 import ./command { refusal }
 import ./game { Game, IllegalOrder, Order, Outcome, Plan }
 import ./lake { Lake, Square, area, square_name }
+import ./replay { Recording }
 import ./room { ClientId, Letter, Player }
 import ./screen
 import ./view
@@ -9,7 +10,7 @@ import ./view
 const head_start = 5  // The bell starts at least this many squares from every boat.
 
 pub type Round {
-  pub readonly played: Game,
+  played: Game,
   bell: Player,
   rowers: List<Player>,  // by boat
   departed: List<ClientId> = [],
@@ -54,7 +55,7 @@ fn Round.players(self) -> List<Player> {
 
 fn Round.crew(self) -> List<Player> { @rowers.filter(rower => not @departed.has(rower.id)) }
 
-pub fn Round.rower_names(self) -> List<Text> { @rowers.map(rower => "{rower.name}") }
+fn Round.rower_names(self) -> List<Text> { @rowers.map(rower => "{rower.name}") }
 
 // Returns none for the bell.
 fn Round.boat_of(self, id: ClientId) -> Int? {
@@ -168,6 +169,12 @@ pub fn Round.ending(self) -> Text? {
   if @departed.has(@bell.id) { return "The bell has left the game. The boats win!" }
   if @crew().is_empty() { return "The boats have all gone home. The bell wins!" }
   announce(try @played.outcome())
+}
+
+pub fn Round.recording(self) -> Recording {
+  require @ending() is not none  // It gives everything away.
+
+  Recording { played: @played, rowers: @rower_names() }
 }
 
 table announce(outcome: Outcome) -> Str {
