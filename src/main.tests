@@ -304,3 +304,30 @@ test "a replay stops for a player who asks, who leaves or who is in a new game" 
     expect receive("ann").contains("The replay is over.") == (line != "start")
   })
 }
+
+test "a flood of talk is slowed, and none of it is lost" with scenarios {
+  with_server(() => {
+    gather("mere", ["ann", "bob"])
+    _ = send("ann", "say hi\n".repeat(100))
+    early = receive("bob").count("<ann> hi\n")
+    expect 40 <= early < 50
+    wait(15s)
+    expect early + receive("bob").count("<ann> hi\n") == 100
+  })
+}
+
+test "a player who stops reading is dropped, and holds nobody up" with scenarios {
+  with_server(() => {
+    _ = start_game(["ann", "bob", "cat"])
+    var seen = ""
+    for _ in 0..500 {
+      seen += send("bob", "say {"x".repeat(390)}")
+      _ = receive("ann")
+    }
+
+    wait(60s)
+    seen += receive("bob")
+    expect seen.count("<bob> x") == 500 and seen.contains("== Turn 1 ==")
+    expect seen.contains("cat leaves.") and not seen.contains("ann leaves.")
+  })
+}

@@ -1,5 +1,6 @@
 // Handles one connection: it obeys each line, and sends whatever reaches the client's outbox.
 import net
+import rate_limit { Bucket, BucketLimit }
 import shared_state
 import tasks
 import server/listener
@@ -8,6 +9,9 @@ import ./room { ClientId }
 import ./state { Shared, output_added }
 
 const max_line_size = 400
+
+// Without this, a player could win by flooding the room until a rival fell behind and was dropped.
+const pace = BucketLimit { n: 5, per: 1s, burst: 40 }
 
 const greeting = """
   THE BELL UNDER THE LAKE
@@ -32,6 +36,7 @@ fn disconnect(id: ClientId) {
 pub fn handle_connection(edit connection: listener.Connection) {
   session = Session { id: shared_state.change(Shared, (state, _) => state.connect()) }
   tell(session.id, greeting)
+  var allowance = Bucket.full(pace, Clock.monotonic())
   loop {
     outbox = shared_state.change(Shared, (state, _) => state.take_outbox(session.id))
     connection.send(outbox.text)
@@ -39,6 +44,7 @@ pub fn handle_connection(edit connection: listener.Connection) {
 
     connection.mark_idle()
     line = next_line(edit connection, session.id) else continue
+    keep_pace(edit connection, edit allowance)
     next = obey(session.id, line) catch Refusal(refused) {
       tell(session.id, "! {refused.reason}")
       continue
@@ -61,6 +67,13 @@ fn next_line(edit connection: listener.Connection, id: ClientId) -> List<u8>? {
   }
 
   if (try line).trim().is_empty() { none } else { line }
+}
+
+fn keep_pace(edit connection: listener.Connection, edit allowance: Bucket) {
+  while allowance.try_take(pace, Clock.monotonic()) is :wait(delay) {
+    connection.flush()
+    if tasks.sleep(delay) is not :woke { fail listener.EndReason.draining }
+  }
 }
 
 type Next = carry_on | hang_up
