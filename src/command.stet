@@ -27,12 +27,12 @@ pub fn refusal(reason: Str) -> Refusal { Refusal { reason } }
 
 pub const help = """
   join ROOM NAME    enter a room, which is made if it's new
-  bell, boat        take the bell, or give it up (if nobody takes it, lots are drawn)
+  bell, boat        take the bell or give it up (by default, lots are drawn)
   start [LAKE]      begin a game for 2 to 5, on stillwater, horseshoe or skerries
-  row DIR [DIR]     boat: take one or two steps, each n, ne, e, se, s, sw, w or nw
-  hook [DIR [DIR]]  boat: take any such steps, and then drop a hook
+  row DIR [DIR]     boat: take one or two steps, such as n or se
+  hook [DIR]        boat: take one step if you like, and then drop a hook
   creep DIR         bell: take one step
-  toll [DIR]        bell: take any such step, and then toll
+  toll [DIR]        bell: take one step if you like, and then toll
   wait              stay where you are this turn
   replay [TURN]     watch the last game again, or see one turn of it
   stop              stop the replay

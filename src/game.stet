@@ -8,6 +8,9 @@ pub const beats_per_turn = 10
 pub const toll_interval = 3  // The bell tolls at least once in this many turns.
 pub const bell_speed = 1
 pub const boat_speed = 2
+
+// A boat is slower in a turn that it hooks, so the bell can see it coming.
+pub const hooking_speed = 1
 pub const hook_reach = 1
 pub const tremble_reach = 3  // A hook that misses by no more than this trembles.
 pub const fleet_hooks = 6    // They're shared out evenly, rounding up.
@@ -69,7 +72,11 @@ spec fn can_follow(chart: Lake, from: Square, plan: Plan?, speed: Int) -> Bool {
 
 spec fn is_sound(chart: Lake, boat: Boat) -> Bool {
   can_follow(chart, boat.square, boat.plan, boat_speed)
-    and if boat.plan is some(next) and next.acts { boat.hooks > 0 } else { true }
+    and if boat.plan is some(next) and next.acts {
+      boat.hooks > 0 and distance(boat.square, next.to) <= hooking_speed
+    } else {
+      true
+    }
 }
 
 pub fn new(chart: Lake, bell: Square, docks: [Square]) -> Game {
@@ -113,7 +120,8 @@ pub fn Game.order_bell(edit self, order: Order) {
 
 pub fn Game.order_boat(edit self, number: Int, order: Order) {
   if order.acts and @boats[number].hooks == 0 { fail IllegalOrder.no_hooks }
-  @boats[number].plan = make_plan(@water.chart, @boats[number].square, order, boat_speed)
+  speed = if order.acts { hooking_speed } else { boat_speed }
+  @boats[number].plan = make_plan(@water.chart, @boats[number].square, order, speed)
 }
 
 // The boat stays where it is, and its hooks are lost.

@@ -35,8 +35,8 @@ test "a toll spreads from where it was struck, wherever the bell goes next" {
 
 test "a hook is judged after the boat and the bell have both moved" {
   (bell, bite) = each((2, Bite.caught), (3, Bite.trembles), (4, Bite.trembles), (5, Bite.nothing))
-  var game = new(strait, bell, [0])
-  game.order_boat(0, Order { steps: [:e, :e], acts: true })
+  var game = new(strait, bell, [1])
+  game.order_boat(0, Order { steps: [:e], acts: true })
   game.order_bell(Order { steps: [:e] })
   game.play_turn()
   expect game.casts == [Cast { turn: 1, boat: 0, square: 2, bite }]
@@ -51,8 +51,8 @@ test "the bell wins when the last hook misses, but not if it catches" {
     game.play_turn()
   }
 
-  for acts in [false, false, true] {
-    game.order_boat(0, Order { steps: [:e, :e], acts })
+  for left in reverse 0..6 {
+    game.order_boat(0, Order { steps: [:e], acts: left == 0 })
     game.play_turn()
   }
 
@@ -70,6 +70,7 @@ test "an illegal order is refused, and leaves the earlier one standing" {
   expect game.order_boat(0, Order { acts: true }) fails :no_hooks
   expect game.order_boat(0, Order { steps: [:e, :e] }) fails :aground
   expect game.order_boat(0, Order { steps: [:n, :e, :e] }) fails :too_far
+  expect game.order_boat(1, Order { steps: [:e, :e], acts: true }) fails :too_far
   expect game.order_bell(Order { steps: [:w, :w] }) fails :too_far
   expect game.order_bell(Order { steps: [:e] }) fails :aground
   game.play_turn()

@@ -111,7 +111,7 @@ pub fn Round.wait(edit self, edit mail: List<Letter>, id: ClientId) {
 }
 
 table explain(illegal: IllegalOrder) -> Str {
-  :too_far  => "That's too far. A boat takes up to two steps, and the bell one."
+  :too_far  => "That's too far. Only row takes two steps."
   :aground  => "Land is in the way. You can't cut its corners either."
   :no_hooks => "You have no hooks left."
 }
@@ -141,6 +141,8 @@ pub fn Round.is_due(self, now: MonotonicTime) -> Bool { now >= @deadline or @awa
 
 pub fn Round.play_turn(edit self, edit mail: List<Letter>) {
   late = @awaited()
+
+  // allow(slow-guard): a game has at most eight casts and four boats to look through.
   @played.play_turn()
   @deadline = Clock.monotonic() + @turn_time
   for player in @players() {
