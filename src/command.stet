@@ -5,7 +5,7 @@ import ./lake { Direction }
 // Everyone sees a name, so it mustn't be able to pass for a message.
 pub type Name = Text where 1 <= it.size <= 16 and it.bytes.all(b => b is 'a'..='z' | '0'..='9')
 
-pub type Command = join(room: Name, name: Name) | leave | help | quit | in_room(RoomCommand)
+pub type Command = join(room: Name, name: Name) | leave | help | rules | quit | in_room(RoomCommand)
 
 // The commands that only make sense once a player has joined a room.
 pub type RoomCommand =
@@ -39,7 +39,28 @@ pub const help = """
   look, who         show the lake, or the players in your room
   say TEXT          talk to everyone in the room
   crew TEXT         talk to the other boats only
+  rules             explain the game
   leave, quit       leave the room, or the server
+  """
+
+pub const rules = """
+  One player is a sunken bell, and the rest row boats. Everyone gives an order
+  in secret, and then all move at once. The bell sees the boats, but they can't
+  see it. On the chart, . is water, " is weed, # is land and x is a spent hook.
+
+  The bell creeps one square a turn. It tolls on turn 1 and then at least every
+  third turn, or more often to confuse the boats.
+
+  A turn has 10 beats, so 4.7 is beat 7 of turn 4. Sound takes 3 beats to cross
+  a square of water, or 4 diagonally, and seven times as long in weed. It bends
+  around land. A boat hears each toll once, and learns only when it came and
+  from which side. It isn't told which toll that was, and an old one can come
+  after a newer one. A toll right under a boat seems to come from the north.
+
+  A boat rows two squares a turn, or one if it drops a hook. The hook catches
+  the bell on its own square or the eight around it, and trembles if the bell
+  is within three. The boats win if they catch it. The bell wins if it lasts
+  24 turns, or if the hooks run out.
   """
 
 pub fn parse(line: [u8]) -> Command {
@@ -58,6 +79,7 @@ pub fn parse(line: [u8]) -> Command {
     ["join", ..] => fail refusal("Type: join ROOM NAME")
     ["leave"] => :leave
     ["help"] => :help
+    ["rules"] => :rules
     ["quit"] => :quit
     ["who"] => :in_room(:who)
     ["say", _, ..] => :in_room(:say(message))

@@ -28,3 +28,7 @@ test "a message can't move the reader's cursor" {
 test "any bytes are parsed or refused" (line: List<u8>) {
   _ = parse(line) catch refused { expect not refused.reason.is_empty() }
 }
+
+test "the help and the rules fit in 80 columns" {
+  expect each(help, rules).lines().all(line => line.size <= 80)
+}

@@ -331,3 +331,10 @@ test "a player who stops reading is dropped, and holds nobody up" with scenarios
     expect seen.contains("cat leaves.") and not seen.contains("ann leaves.")
   })
 }
+
+test "the rules and the help can be read before joining" with scenarios {
+  with_server(() => {
+    expect send("ann", "rules").contains("One player is a sunken bell")
+    expect send("ann", "help").starts_with("join ROOM NAME")
+  })
+}

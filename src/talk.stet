@@ -15,7 +15,7 @@ const pace = BucketLimit { n: 5, per: 1s, burst: 40 }
 
 const greeting = """
   THE BELL UNDER THE LAKE
-  Type join ROOM NAME to play, or help.
+  Type join ROOM NAME to play, rules to learn how, or help for the commands.
   """
 
 pub const options: listener.Options = listener.Options {
@@ -85,6 +85,7 @@ fn obey(id: ClientId, line: [u8]) -> Next {
     :leave => shared_state.change(Shared, (state, tx) => state.leave(edit tx, id))
     :in_room(what) => shared_state.change(Shared, (state, tx) => state.obey(edit tx, id, what))
     :help => tell(id, command.help)
+    :rules => tell(id, command.rules)
     :quit => return :hang_up
   }
 
