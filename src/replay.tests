@@ -41,8 +41,8 @@ test "any game replays in full, with each hearing once, and fits in 80 columns" 
 
     for boat in 0..4 {
       played.order_boat(boat, Order {
-        steps: rng.sample(Direction.all, 2),
-        acts: rng.chance(0.05),
+        steps: rng.sample(Direction.all, rng.below(3)),
+        acts: rng.chance(0.07),
       }) catch _ {}
     }
 
