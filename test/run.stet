@@ -1,0 +1,90 @@
+// Runs the built server on real sockets and a real clock. A hundred full rooms play the longest
+// game at once, with a toll in every turn, and then one room lets a turn run out of time.
+import exec
+import net
+import settings
+import tasks
+import server/listener
+
+const room_count = 100
+
+type Player { socket: net.Conn, lines: listener.Connection }
+
+fn join(port: net.Port, room: Str, name: Str) -> Player {
+  socket = net.connect("127.0.0.1", port)
+  var player = Player { lines: listener.wrap_outgoing(socket.id(), 30s), socket }
+  player.say("join {room} {name}")
+  _ = player.read_until("{name} joins.")
+  player
+}
+
+fn Player.say(edit self, line: Str) {
+  @lines.send("{line}\n")
+  @lines.flush()
+}
+
+// Returns the lines up to and including the first that has `wanted` in it.
+fn Player.read_until(edit self, wanted: Str) -> Text {
+  var seen = ""
+  loop {
+    line = @lines.read_line(1000).utf8_lossy()
+    if line.starts_with("!") { panic("the server said: {line}") }
+    seen.add("{line}\n")
+    if line.contains(wanted) { return seen }
+  }
+}
+
+fn play_longest_game(port: net.Port, room: Str) {
+  var players = List.filled_by(5, seat => join(port, room, "p{seat}"))
+  players[0].say("bell")
+  players[0].say("start")
+
+  var heard = 0
+  for turn in 1..=24 {
+    for seat in 0..5 {
+      heard += players[seat].read_until("Turn {turn} of 24").count("You hear a toll")
+      players[seat].say(if seat == 0 { "toll" } else { "wait" })
+    }
+  }
+
+  for edit player in players {
+    heard += player.read_until("Dawn breaks").count("You hear a toll")
+  }
+
+  for turn in 0..=24 { players[0].say("replay {turn}") }
+  players[0].say("who")
+
+  // The replay may have begun by itself, so this reads from the last showing of its first frame.
+  replay = players[0].read_until("Here:")
+  frames = replay.split_text("== Replay, turn 0 of").last() else panic("a split has a part")
+  if frames.count(" strikes toll ") != 24 { panic("the replay lost a toll") }
+  if heard == 0 or frames.count(" hears toll ") != heard { panic("the replay's hearings differ") }
+}
+
+fn let_time_run_out(port: net.Port) {
+  var ann = join(port, "slow", "ann"), bob = join(port, "slow", "bob")
+  ann.say("start")
+  _ = ann.read_until("Time is up")
+  _ = bob.read_until("Turn 2 of 24")
+}
+
+fn with_server<E>(port: net.Port, turn_seconds: Int, check: fn() fails E) {
+  program = Env.get("PROGRAM") else panic("PROGRAM isn't set")
+  command =
+    exec.any_program(program, ["--listen", "127.0.0.1:{port}", "--turn-seconds", "{turn_seconds}"])
+  :started(server) = exec.start(command, exec.Start { output: :pipe, error: :inherit })
+    else panic("the server didn't start")
+  if Exec.stream(server, :output)?.next() is none { panic("the server didn't start") }
+
+  check()
+  if exec.stop(server, :term, 10s) is not :exited(0) { panic("the server didn't stop cleanly") }
+}
+
+fn main() {
+  port = settings.port("PORT") else panic("PORT isn't set")
+  with_server(port, 90, () => {
+    _ = tasks.map_index(room_count, room => play_longest_game(port, "r{room}"))
+  })
+
+  with_server(port, 1, () => let_time_run_out(port))
+}
