@@ -1,11 +1,10 @@
 // Draws a lake in plain ASCII, with a character for each square.
-import arrays
 import ./game { Turn }
 import ./lake { Direction, Lake, Square, Terrain, area, height, width }
 import ./sound
 import ./water { Toll }
 
-pub type Picture { marks: [Char; area] }
+pub type Picture { marks: List<Char> }
 
 table symbol(terrain: Terrain) -> Char {
   :water => '.'
@@ -14,7 +13,7 @@ table symbol(terrain: Terrain) -> Char {
 }
 
 pub fn of_lake(chart: Lake) -> Picture {
-  Picture { marks: arrays.map(chart.terrain, terrain => symbol(terrain)) }
+  Picture { marks: chart.terrain.map(terrain => symbol(terrain)) }
 }
 
 pub fn Picture.mark(edit self, square: Square, mark: Char) { @marks[square] = mark }
