@@ -1,0 +1,37 @@
+import ./game { Order }
+import ./lake { Direction, square_at }
+
+// A channel, with a creek of weed that runs south from C1.
+const creek = lake.from_chart("creek", ". . . . . . . . . . . . .\n# # \"\n# # \"\n# # \"")
+
+// Plays six turns, in which bob waits at A1 and the bell takes these steps from turn 2 on. Returns
+// all that bob was sent, and the toll that he really heard.
+fn bobs_night(bell: Square, steps: [Direction]) -> (Text, Int) {
+  var mail = List<Letter>()
+  var round = Round {
+    played: game.new(creek, bell, [0]),
+    bell: Player { id: 0, name: "ann" },
+    rowers: [Player { id: 1, name: "bob" }],
+    turn_time: 90s,
+    deadline: Clock.monotonic() + 90s,
+  }
+
+  for turn in 1..=6 {
+    order = if steps.get(turn - 2) is some(step) { Order { steps: [step] } } else { Order {} }
+    round.order_bell(edit mail, 0, order)
+    round.look(edit mail, 1)
+    round.wait(edit mail, 1)
+    round.play_turn(edit mail)
+  }
+
+  told = mail.filter(letter => letter.to == 1).map(letter => letter.text).join("\n")
+  (told, round.played.water.arrivals[0].toll)
+}
+
+test "a boat is sent the same for an old toll from afar as for a new one from nearby" {
+  (far, old_toll) = bobs_night(square_at(12, 0), [])
+  (near, new_toll) = bobs_night(square_at(2, 3), [:n, :n, :n])
+  expect old_toll == 0 and new_toll == 1
+  expect far.contains("You hear a toll at 4.6, from the east.")
+  expect far == near
+}
