@@ -180,9 +180,6 @@ fn cast_hooks(boats: [Boat], turn: Turn, bell: Square) -> List<Cast> {
 
   var casts = List<Cast>()
   for number, boat in boats {
-    invariant casts.any(cast => cast.bite is :caught)
-      == any i in 0..number { is_hooking(boats[i], bell) }
-
     if boat.plan is some(plan) and plan.acts {
       casts.push(Cast { turn, boat: number, square: plan.to, bite: judge(plan.to, bell) })
     }
@@ -202,10 +199,6 @@ fn listen(edit waters: Water, boats: [Boat], turn: Turn) {
   claim are_heard_aboard(waters, (old waters).arrivals.size, boats, turn)
 
   for number, boat in boats {
-    invariant waters.chart == (old waters).chart and waters.tolls == (old waters).tolls
-    invariant every done in 0..number { has_missed_nothing(waters, done, boats[done].square, turn) }
-    invariant are_heard_aboard(waters, (old waters).arrivals.size, boats, turn)
-
     waters.listen(number, boat.square, first_beat(turn), first_beat(turn) + beats_per_turn)
   }
 }

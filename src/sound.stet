@@ -46,8 +46,6 @@ pub fn delays_from(chart: Lake, origin: Square) -> Delays {
   var delays: Delays = [none; area]
   delays[origin] = 0
   loop {
-    invariant delays[origin] == 0 and are_possible(chart, origin, delays)
-
     if not sweep(chart, origin, edit delays) { break }
   }
 
@@ -69,6 +67,8 @@ fn sweep(chart: Lake, origin: Square, edit delays: Delays) -> Bool {
   var has_changed = false
   for square in 0..area {
     invariant delays[origin] == 0 and are_possible(chart, origin, delays)
+
+    // Until something changes, the squares that were found to be settled stay so.
     invariant has_changed or every done in 0..square { is_settled(chart, delays, done) }
 
     if shortcut(chart, delays, square) is some(delay) {

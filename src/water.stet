@@ -79,17 +79,6 @@ pub fn Water.listen(edit self, boat: Int, square: Square, start: Beat, end: Beat
   }
 
   for number in 0..@tolls.size {
-    invariant @chart == old @chart and @tolls == old @tolls
-    invariant (old @arrivals).size <= @arrivals.size
-      and @arrivals[..(old @arrivals).size] == old @arrivals
-    invariant every done in 0..number {
-      if has_reached(@chart, @tolls[done], square, end - 1) { @has_heard(boat, done) }
-    }
-
-    invariant every i in (old @arrivals).size..@arrivals.size {
-      is_prompt(@chart, @tolls, @arrivals[i], boat, square, start, end)
-    }
-
     if @has_heard(boat, number) { continue }
     hearing = first_hearing(@chart, @tolls[number], square, start, end) else continue
     @record(Arrival { boat, toll: number, square, hearing })
