@@ -17,3 +17,24 @@
 6. A hook catches the bell exactly when the bell is within its reach, and nobody moves further than
    they may, or over land.
 7. Nobody can hold up my game by keeping silent, reading slowly or leaving.
+
+## Other rules
+The `rules` command gives the game's numbers. Besides those:
+- Boats start at random docks, and the bell on a random square at least five from every boat.
+- The boats share six hooks evenly, rounded up, so one to four boats have 6, 3, 2 or 2 each. A boat
+  with none left still rows and listens. A catch with the last hook or on the last turn counts.
+- A hook's reach is counted in king's moves, whatever lies between. Everyone sees each hook's result.
+- Weed slows only sound. Boats may share a square, and nothing passes diagonally by a corner of land.
+- A boat listens on the square where it ends its move. If that's inside a ring that it hasn't heard,
+  it hears the toll on beat 0. Sound never fades.
+- If quickest paths tie, the direction heard is the first of n, e, s, w, ne, se, sw and nw.
+- An order can be replaced until the turn is played. A player who gives none in time stays put, and
+  a bell that's due tolls anyway.
+- A bell that leaves or loses its connection forfeits. A boat that does so stays on the chart and
+  loses its hooks, and the bell wins when all have gone. Nobody can rejoin or watch a game under way.
+- Anyone in a room can start a game, which ends the last one's replay. The bell has to be taken
+  afresh for each game. The replay shows a frame about every two seconds.
+- Commands and names ignore case. Names are 1 to 16 letters or digits, and a line is at most 400
+  bytes, with no control characters. A bad line is refused, and the connection stays open.
+- After a burst of 40, a player's lines are read at five a second. A player is disconnected after an
+  hour's silence, or once 64 KB of output is waiting for them.
