@@ -52,9 +52,9 @@ the port and knows a room's name can join it between games.
 ## What's proved
 These hold for the game's own record of tolls, hearings and moves:
 - Each toll reaches a boat at most once.
-- It never does so sooner than the quickest water path allows, and a boat hears it on the first beat
-  of the turn by which it has reached the boat's square. What counts as a step, and how long sound
-  takes over one, are only tested.
+- It never does so sooner than the quickest water path allows, and no later either: a boat hears it
+  on the beat that it gets to the boat's square, or on beat 0 if the boat has just rowed inside its
+  ring. What counts as a step, and how long sound takes over one, are only tested.
 - A toll starts where the bell is, and nothing that happens later alters it.
 - A boat's hearings hold no toll, and are sorted by time and direction alone. The view that its
   screen is drawn from depends only on those, on the boats and hooks, and on the chart and the turn.

@@ -18,7 +18,11 @@ pub const fleet_hooks = 6    // They're shared out evenly, rounding up.
 // Turn 0 is the start, before anyone has moved.
 pub type Turn = Int where 0 <= it <= last_turn
 
-pub fn first_beat(turn: Turn) -> Beat { turn * beats_per_turn }
+pub fn first_beat(turn: Turn) -> Beat {
+  claim result == 10 * turn
+
+  turn * beats_per_turn
+}
 
 // Steps to take, and whether to act after them. The bell acts by tolling, and a boat by hooking.
 pub data Order { steps: List<Direction> = [], acts: Bool = false }
@@ -60,6 +64,9 @@ pub type Game {
 
   // Whatever anyone does, the sounds that are on their way stay as they are.
   claim every method { water.keeps_sounds((old self).water, @water) }
+
+  // Nor is a hearing ever forgotten, which would let a boat hear its toll again.
+  claim every method { water.keeps_arrivals((old self).water, @water) }
 
 spec fn can_follow(chart: Lake, from: Square, plan: Plan?, speed: Int) -> Bool {
   chart.is_wet(from)
@@ -150,7 +157,8 @@ pub fn Game.play_turn(edit self) {
     @water.tolls[i].origin == @bell and @water.tolls[i].struck_at == first_beat(@turn)
   }
 
-  // Each boat hears what reaches it this turn, on the square that it has rowed to.
+  // Each boat hears what reaches it this turn, on the square that it has rowed to, and on the beat
+  // that the sound gets there.
   claim every number, boat in @boats { has_missed_nothing(@water, number, boat.square, @turn) }
   claim are_heard_aboard(@water, (old @water).arrivals.size, @boats, @turn)
 
@@ -195,6 +203,7 @@ fn judge(hook: Square, bell: Square) -> Bite {
 
 fn listen(edit waters: Water, boats: [Boat], turn: Turn) {
   claim waters.chart == (old waters).chart and waters.tolls == (old waters).tolls
+  claim water.keeps_arrivals(old waters, waters)
   claim every number, boat in boats { has_missed_nothing(waters, number, boat.square, turn) }
   claim are_heard_aboard(waters, (old waters).arrivals.size, boats, turn)
 
@@ -205,23 +214,23 @@ fn listen(edit waters: Water, boats: [Boat], turn: Turn) {
 
 spec fn has_missed_nothing(waters: Water, boat: Int, square: Square, turn: Turn) -> Bool {
   every number in 0..waters.tolls.size {
-    if water.has_reached(
-      waters.chart,
-      waters.tolls[number],
-      square,
-      first_beat(turn) + beats_per_turn - 1,
-    ) {
+    if water.has_reached(waters.chart, waters.tolls[number], square, 10 * turn + 9) {
       waters.has_heard(boat, number)
     }
   }
 }
 
-// Each arrival from position `first` on was heard in this turn, where its boat now lies.
+// Each arrival from position `first` on was heard in this turn, where its boat now lies. It's on
+// beat 0 if the sound had got there already, and otherwise on the beat that it did.
 spec fn are_heard_aboard(waters: Water, first: Size, boats: [Boat], turn: Turn) -> Bool {
   first <= waters.arrivals.size and every i in first..waters.arrivals.size {
     arrival = waters.arrivals[i]
+    at = arrival.hearing.at
     0 <= arrival.boat < boats.size
       and arrival.square == boats[arrival.boat].square
-      and first_beat(turn) <= arrival.hearing.at < first_beat(turn) + beats_per_turn
+      and 10 * turn <= at <= 10 * turn + 9
+      and 0 <= arrival.toll < waters.tolls.size
+      and (at == 10 * turn
+        or not water.has_reached(waters.chart, waters.tolls[arrival.toll], arrival.square, at - 1))
   }
 }

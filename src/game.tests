@@ -33,6 +33,21 @@ test "a toll spreads from where it was struck, wherever the bell goes next" {
   expect game.water.hearings(0) == [Hearing { at: 10 + 8 * 3, from: :e }]
 }
 
+test "a toll is heard on the first beat of a turn, or on the last, if that's when it's there" {
+  (boat, at) = each((square_at(7, 0), 10), (square_at(4, 0), 19), (square_at(4, 1), 20))
+  var game = new(strait, 7, [boat])
+  for _ in 0..2 { game.play_turn() }
+  expect game.water.hearings(0).map(hearing => hearing.at) == [at]
+}
+
+test "a boat that rows inside a ring hears it on beat 0" {
+  var game = new(strait, 8, [3])
+  game.play_turn()
+  game.order_boat(0, Order { steps: [:e, :e] })
+  game.play_turn()
+  expect game.water.hearings(0) == [Hearing { at: 20, from: :e }]
+}
+
 test "a hook is judged after the boat and the bell have both moved" {
   (bell, bite) = each((2, Bite.caught), (3, Bite.trembles), (4, Bite.trembles), (5, Bite.nothing))
   var game = new(strait, bell, [1])

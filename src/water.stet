@@ -47,6 +47,11 @@ pub spec fn keeps_sounds(before: Water, after: Water) -> Bool {
     and every i in 0..before.tolls.size { after.tolls[i] == before.tolls[i] }
 }
 
+pub spec fn keeps_arrivals(before: Water, after: Water) -> Bool {
+  before.arrivals.size <= after.arrivals.size
+    and every i in 0..before.arrivals.size { after.arrivals[i] == before.arrivals[i] }
+}
+
 pub fn calm(take chart: Lake) -> Water { Water { chart } }
 
 pub fn Water.strike(edit self, origin: Square, at: Beat) {
