@@ -88,6 +88,12 @@ spec fn is_sound(chart: Lake, boat: Boat) -> Bool {
 
 pub fn new(chart: Lake, bell: Square, docks: [Square]) -> Game {
   require chart.is_wet(bell), not docks.is_empty(), docks.all(dock => chart.is_wet(dock))
+  claim result.turn == 0 and result.water.chart == chart and result.bell == bell
+  claim result.boats.size == docks.size
+  claim every number, boat in result.boats { boat.square == docks[number] }
+
+  // Each boat has the fewest hooks that give the fleet at least six.
+  claim every boat in result.boats { (boat.hooks - 1) * docks.size < 6 <= boat.hooks * docks.size }
 
   hooks = fleet_hooks.ceil_div(docks.size)
   Game {

@@ -17,6 +17,7 @@ pub type Round {
   turn_time: Duration,
   deadline: MonotonicTime,  // when this turn is played without those who have given no order
 }
+  claim @rowers.size == @played.boats.size
 
 // The boats get random docks, and the bell a random hiding place.
 pub fn begin(
@@ -26,16 +27,14 @@ pub fn begin(
   rowers: [Player],
   turn_time: Duration,
 ) -> Round {
+  claim result.bell == bell and result.rowers == rowers
+  claim every boat in result.played.boats { lake.distance(boat.square, result.played.bell) >= 5 }
+
   var free = copy chart.docks, docks = List<Square>()
   for _ in rowers { docks.push(free.remove(Random.below(free.size))) }
 
-  var hiding_places = List<Square>()
-  for square in 0..area {
-    is_far = docks.all(dock => lake.distance(dock, square) >= head_start)
-    if is_far and chart.is_wet(square) { hiding_places.push(square) }
-  }
-
-  played = game.new(chart, hiding_places[Random.below(hiding_places.size)], docks)
+  places = hiding_places(chart, docks)
+  played = game.new(chart, places[Random.below(places.size)], docks)
   round = Round { played, bell, rowers, turn_time, deadline: Clock.monotonic() + turn_time }
   for player in round.players() {
     mail.push(Letter {
@@ -47,6 +46,21 @@ pub fn begin(
   }
 
   round
+}
+
+fn hiding_places(chart: Lake, docks: [Square]) -> List<Square> {
+  claim every square: Square {
+    result.has(square)
+      == (chart.is_wet(square) and every dock in docks { lake.distance(dock, square) >= 5 })
+  }
+
+  var places = List<Square>()
+  for square in 0..area {
+    is_far = docks.all(dock => lake.distance(dock, square) >= head_start)
+    if is_far and chart.is_wet(square) { places.push(square) }
+  }
+
+  places
 }
 
 fn Round.players(self) -> List<Player> {

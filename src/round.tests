@@ -1,3 +1,4 @@
+import ./charts
 import ./game { Order }
 import ./lake { Direction, square_at }
 
@@ -34,4 +35,38 @@ test "a boat is sent the same for an old toll from afar as for a new one from ne
   expect old_toll == 0 and new_toll == 1
   expect far.contains("You hear a toll at 4.6, from the east.")
   expect far == near
+}
+
+fn player(id: ClientId) -> Player { Player { id, name: "p{id}" } }
+
+fn random_start(chart: Lake, boats: Int) -> Game {
+  var mail = List<Letter>()
+  begin(edit mail, chart, player(0), List.filled_by(boats, boat => player(boat + 1)), 90s).played
+}
+
+test "each boat starts at a dock of its own, with its share of the hooks" {
+  chart = charts.lakes[each(0..charts.lakes.size)]
+  (count, hooks) = each((1, 6), (2, 3), (3, 2), (4, 2))
+  boats = random_start(chart, count).boats
+  expect boats.all(boat => boat.hooks == hooks and chart.docks.has(boat.square))
+  expect Set.of(boats.map(boat => boat.square)).size == count
+}
+
+// If the bell's start could be guessed, keeping it out of the boats' messages would hide nothing.
+test "the bell is put in each of its hiding places by lot, even with every dock taken" {
+  chart = charts.lakes[each(0..charts.lakes.size)]
+  places = hiding_places(chart, chart.docks)
+  expect places.size >= 20
+  for lot, place in places {
+    for _ in 0..4 { Random.below.answer_next(0) }
+    Random.below.answer_next(lot)
+    expect random_start(chart, 4).bell == place
+    expect Random.below.calls.last()?.args.n == places.size
+  }
+}
+
+test "a lone boat can start at any dock" {
+  chart = charts.lakes[0]
+  starts = List.filled_by(40, _ => random_start(chart, 1).boats[0].square)
+  expect Set.of(starts) == Set.of(chart.docks)
 }
