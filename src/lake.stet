@@ -22,6 +22,10 @@ pub fn square_name(square: Square) -> Text {
 
 // The number of king's moves between two squares, whatever lies between them.
 pub fn distance(a: Square, b: Square) -> Int {
+  claim every moves: Int {
+    (result <= moves) == (-moves <= a % 21 - b % 21 <= moves and -moves <= a / 21 - b / 21 <= moves)
+  }
+
   max((column_of(a) - column_of(b)).abs(), (row_of(a) - row_of(b)).abs())
 }
 
@@ -47,6 +51,15 @@ pub fn Lake.is_wet(self, square: Square) -> Bool { @terrain[square] is not :land
 // The square that's one step away, or none if the step would touch land, even at a corner.
 pub fn Lake.step(self, from: Square, direction: Direction) -> Square? {
   claim if result is some(to) { @is_wet(to) and distance(from, to) == 1 }
+  claim if result is some(to) { to == from + direction.south * 21 + direction.east }
+
+  spec x = from % 21
+  spec y = from / 21
+  claim (result is not none)
+    == (is_open(self, x, y)
+      and is_open(self, x + direction.east, y)
+      and is_open(self, x, y + direction.south)
+      and is_open(self, x + direction.east, y + direction.south))
 
   column = try Column.of(column_of(from) + direction.east)
   row = try Row.of(row_of(from) + direction.south)
@@ -56,6 +69,11 @@ pub fn Lake.step(self, from: Square, direction: Direction) -> Square? {
     and @is_wet(square_at(column, row_of(from)))
     and @is_wet(square_at(column_of(from), row))
   if is_clear { to } else { none }
+}
+
+// Whether this place is on the chart, and isn't land.
+spec fn is_open(chart: Lake, x: Int, y: Int) -> Bool {
+  0 <= x < 21 and 0 <= y < 13 and chart.terrain[y * 21 + x] is :water | :weed
 }
 
 // Reads a chart with a line for each row: `#` is land, `"` is weed, `.` is open water and `D` is

@@ -6,6 +6,13 @@ import ./lake { Direction, Lake, Square, area }
 pub fn step_time(chart: Lake, from: Square, direction: Direction, to: Square) -> Int {
   claim result >= 3
 
+  spec open_time = if direction is :n | :e | :s | :w { 3 } else { 4 }
+  claim result == match (chart.terrain[from], chart.terrain[to]) {
+    (:weed, :weed) => 7 * open_time
+    (:weed, _) | (_, :weed) => 4 * open_time
+    else => open_time
+  }
+
   in_open_water = if direction.is_diagonal() { 4 } else { 3 }
   in_open_water * (1 + drag(chart, from) + drag(chart, to))
 }
