@@ -71,10 +71,38 @@ pub type Game {
 spec fn can_follow(chart: Lake, from: Square, plan: Plan?, speed: Int) -> Bool {
   chart.is_wet(from)
     and if plan is some(next) {
-      chart.is_wet(next.to) and distance(from, next.to) <= speed
+      chart.is_wet(next.to)
+        and distance(from, next.to) <= speed
+        and can_travel(chart, from, next.to, speed)
     } else {
       true
     }
+}
+
+// Whether at most this many steps lead from one square to the other, all by water.
+spec fn can_travel(chart: Lake, from: Square, to: Square, steps: Int) -> Bool {
+  decreases steps
+
+  from == to
+    or steps > 0 and any direction: Direction {
+      chart.step(from, direction) is some(next) and can_travel(chart, next, to, steps - 1)
+    }
+}
+
+// Where the steps lead, or none if land is in the way.
+spec fn destination(chart: Lake, from: Square, steps: [Direction]) -> Square? {
+  last = steps.last() else return from
+  chart.step(try destination(chart, from, steps[..steps.size - 1]), last)
+}
+
+spec fn is_legal(chart: Lake, from: Square, order: Order, speed: Int) -> Bool {
+  order.steps.size <= speed and destination(chart, from, order.steps) is not none
+}
+
+spec fn is_plan_for(plan: Plan?, chart: Lake, from: Square, order: Order) -> Bool {
+  plan is some(next)
+    and next.to == destination(chart, from, order.steps)
+    and next.acts == order.acts
 }
 
 spec fn is_sound(chart: Lake, boat: Boat) -> Bool {
@@ -105,15 +133,17 @@ pub fn new(chart: Lake, bell: Square, docks: [Square]) -> Game {
 }
 
 fn make_plan(chart: Lake, from: Square, order: Order, speed: Int) -> Plan {
-  proved require chart.is_wet(from)
+  proved require chart.is_wet(from) and speed <= 2
+  claim succeeds == is_legal(chart, from, order, speed)
   claim if succeeds {
-    can_follow(chart, from, result, speed) and result.acts == order.acts
+    can_follow(chart, from, result, speed) and is_plan_for(result, chart, from, order)
   }
 
   if order.steps.size > speed { fail IllegalOrder.too_far }
   var to = from
   for taken, direction in order.steps {
     invariant chart.is_wet(to) and distance(from, to) <= taken
+    invariant destination(chart, from, order.steps[..taken]) == to
 
     to = chart.step(to, direction) else fail IllegalOrder.aground
   }
@@ -128,10 +158,36 @@ pub fn Game.must_toll(self) -> Bool {
 
 // A new order replaces one that was given earlier in the turn.
 pub fn Game.order_bell(edit self, order: Order) {
+  claim succeeds == is_legal(@water.chart, @bell, order, 1)
+  claim if succeeds { is_plan_for(@bell_plan, @water.chart, @bell, order) }
+  claim if fails { @bell_plan == old @bell_plan }
+  claim identical(self, Game { ..old self, bell_plan: @bell_plan })
+
   @bell_plan = make_plan(@water.chart, @bell, order, bell_speed)
 }
 
 pub fn Game.order_boat(edit self, number: Int, order: Order) {
+  require 0 <= number < @boats.size
+
+  spec boat = (old @boats)[number]
+  claim succeeds
+    == if order.acts {
+      boat.hooks > 0 and is_legal(@water.chart, boat.square, order, 1)
+    } else {
+      is_legal(@water.chart, boat.square, order, 2)
+    }
+
+  claim if succeeds {
+    is_plan_for(@boats[number].plan, @water.chart, boat.square, order)
+  }
+
+  claim if fails { @boats[number].plan == boat.plan }
+
+  // An order changes nothing but its own boat's plan.
+  claim identical(self, Game { ..old self, boats: @boats }) and @boats.size == (old @boats).size
+  claim @boats[number].square == boat.square and @boats[number].hooks == boat.hooks
+  claim every other in 0..@boats.size { other == number or @boats[other] == (old @boats)[other] }
+
   if order.acts and @boats[number].hooks == 0 { fail IllegalOrder.no_hooks }
   speed = if order.acts { hooking_speed } else { boat_speed }
   @boats[number].plan = make_plan(@water.chart, @boats[number].square, order, speed)
@@ -154,6 +210,16 @@ pub fn Game.play_turn(edit self) {
   claim @turn == old @turn + 1 and @boats.size == (old @boats).size
   claim distance(old @bell, @bell) <= 1
   claim every number, boat in @boats { distance((old @boats)[number].square, boat.square) <= 2 }
+
+  // Nobody crosses land.
+  claim can_travel(@water.chart, old @bell, @bell, 1)
+  claim every number, boat in @boats {
+    can_travel(@water.chart, (old @boats)[number].square, boat.square, 2)
+  }
+
+  // Everyone does as they planned, and a plan lasts for one turn.
+  claim @bell == ((old @bell_plan)?.to else old @bell) and @bell_plan is none
+  claim every number, boat in @boats { has_obeyed((old @boats)[number], boat) }
 
   // The boats win exactly when one of them drops a hook within a square of where the bell now is.
   claim (@outcome() == :hooked) == any boat in old @boats { is_hooking(boat, @bell) }
@@ -178,6 +244,12 @@ pub fn Game.play_turn(edit self) {
   @boats = @boats.map(boat => boat.moved())
   @scenes.push(Scene { bell: @bell, boats: @boats.map(boat => boat.square) })
   listen(edit @water, @boats, turn)
+}
+
+spec fn has_obeyed(before: Boat, after: Boat) -> Bool {
+  after.square == (before.plan?.to else before.square)
+    and after.hooks == before.hooks - (if before.plan?.acts == true { 1 } else { 0 })
+    and after.plan is none
 }
 
 spec fn is_hooking(boat: Boat, bell: Square) -> Bool {

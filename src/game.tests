@@ -92,6 +92,14 @@ test "an illegal order is refused, and leaves the earlier one standing" {
   expect game.boats[0].square == 0 and game.bell == 8
 }
 
+test "a boat can't row through land to the water beyond it" {
+  var game = new(strait, 8, [square_at(0, 1)])
+  expect game.order_boat(0, Order { steps: [:ne, :se] }) fails :aground
+  game.order_boat(0, Order { steps: [:n, :e] })
+  game.play_turn()
+  expect game.boats[0].square == 1
+}
+
 test "on every lake, the bell can make an old toll arrive after a newer one" {
   (number, bell, way, boat) = each(
     (0, square_at(15, 3), Direction.w, square_at(10, 3)),
