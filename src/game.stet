@@ -152,6 +152,9 @@ fn make_plan(chart: Lake, from: Square, order: Order, speed: Int) -> Plan {
 }
 
 pub fn Game.must_toll(self) -> Bool {
+  claim result
+    == (@turn == 0 or @water.tolls.last() is some(toll) and toll.struck_at < 10 * (@turn - 1))
+
   latest = @water.tolls.last() else return true
   @turn == 0 or @turn + 1 - latest.struck_at / beats_per_turn >= toll_interval
 }
@@ -195,10 +198,20 @@ pub fn Game.order_boat(edit self, number: Int, order: Order) {
 
 // The boat stays where it is, and its hooks are lost.
 pub fn Game.abandon_boat(edit self, number: Int) {
+  require 0 <= number < @boats.size
+  claim identical(self, Game { ..old self, boats: @boats }) and @boats.size == (old @boats).size
+  claim @boats[number] == Boat { square: (old @boats)[number].square, hooks: 0, plan: none }
+  claim every other in 0..@boats.size { other == number or @boats[other] == (old @boats)[other] }
+
   @boats[number] = Boat { square: @boats[number].square, hooks: 0 }
 }
 
 pub fn Game.outcome(self) -> Outcome? {
+  spec is_caught = any cast in @casts { cast.bite is :caught }
+  spec has_hooks = any boat in @boats { boat.hooks > 0 }
+  claim (result == :hooked) == is_caught
+  claim (result is none) == (not is_caught and has_hooks and @turn < 24)
+
   if @casts.any(cast => cast.bite is :caught) { return :hooked }
   if @boats.all(boat => boat.hooks == 0) { return :out_of_hooks }
   if @turn == last_turn { :dawn } else { none }
@@ -224,6 +237,14 @@ pub fn Game.play_turn(edit self) {
   // The boats win exactly when one of them drops a hook within a square of where the bell now is.
   claim (@outcome() == :hooked) == any boat in old @boats { is_hooking(boat, @bell) }
 
+  // Each hook that's dropped is judged, and no other.
+  claim (old @casts).size <= @casts.size and @casts[..(old @casts).size] == old @casts
+  claim are_judged(@casts[(old @casts).size..], old @boats, @turn, @bell)
+
+  // The bell tolls once if it chose to or had to, and otherwise keeps silent.
+  claim @water.tolls.size - (old @water).tolls.size
+    == if (old @bell_plan)?.acts == true or (old self).must_toll() { 1 } else { 0 }
+
   // A toll comes from where the bell now is.
   claim every i in (old @water).tolls.size..@water.tolls.size {
     @water.tolls[i].origin == @bell and @water.tolls[i].struck_at == first_beat(@turn)
@@ -233,6 +254,10 @@ pub fn Game.play_turn(edit self) {
   // that the sound gets there.
   claim every number, boat in @boats { has_missed_nothing(@water, number, boat.square, @turn) }
   claim are_heard_aboard(@water, (old @water).arrivals.size, @boats, @turn)
+
+  // The record that the replay shows is what happened.
+  claim @scenes[..@turn] == old @scenes and @scenes[@turn].bell == @bell
+  claim @scenes[@turn].boats == @boats.map(boat => boat.square)
 
   turn = @turn + 1
   plan = @bell_plan else Plan { to: @bell, acts: false }
@@ -256,6 +281,19 @@ spec fn is_hooking(boat: Boat, bell: Square) -> Bool {
   boat.plan is some(plan) and plan.acts and distance(plan.to, bell) <= 1
 }
 
+spec fn are_judged(casts: [Cast], boats: [Boat], turn: Turn, bell: Square) -> Bool {
+  casts.size == boats.count(boat => boat.plan?.acts == true)
+    and (every i in 1..casts.size { casts[i - 1].boat < casts[i].boat })
+    and every cast in casts {
+      gap = distance(cast.square, bell)
+      0 <= cast.boat < boats.size
+        and boats[cast.boat].plan == Plan { to: cast.square, acts: true }
+        and cast.turn == turn
+        and (cast.bite is :caught) == (gap <= 1)
+        and (cast.bite is :nothing) == (gap > 3)
+    }
+}
+
 fn Boat.moved(self) -> Boat {
   plan = @plan else return self
   Boat { square: plan.to, hooks: if plan.acts { @hooks - 1 } else { @hooks } }
@@ -263,6 +301,7 @@ fn Boat.moved(self) -> Boat {
 
 fn cast_hooks(boats: [Boat], turn: Turn, bell: Square) -> List<Cast> {
   claim result.any(cast => cast.bite is :caught) == any boat in boats { is_hooking(boat, bell) }
+  claim are_judged(result, boats, turn, bell)
 
   var casts = List<Cast>()
   for number, boat in boats {

@@ -74,6 +74,15 @@ test "the bell wins when the last hook misses, but not if it catches" {
   expect game.outcome() == outcome
 }
 
+test "a hook in the last turn still counts" {
+  (bell, outcome) = each((1, Outcome.hooked), (2, Outcome.dawn))
+  var game = new(strait, bell, [0])
+  for _ in 0..23 { game.play_turn() }
+  game.order_boat(0, Order { acts: true })
+  game.play_turn()
+  expect game.outcome() == outcome
+}
+
 test "an illegal order is refused, and leaves the earlier one standing" {
   var game = new(strait, 8, [square_at(0, 1), 0, 0])
   for _ in 0..2 {
