@@ -27,7 +27,8 @@ The `rules` command gives the game's numbers. Besides those:
 - Weed slows only sound. Boats may share a square, and nothing passes diagonally by a corner of land.
 - A boat listens on the square where it ends its move. If that's inside a ring that it hasn't heard,
   it hears the toll on beat 0. Sound never fades.
-- If quickest paths tie, the direction heard is the first of n, e, s, w, ne, se, sw and nw.
+- If quickest paths tie, the direction heard is the first of n, e, s, w, ne, se, sw and nw. A toll
+  right under a boat comes from the first of those that has water, as one from further off could.
 - An order can be replaced until the turn is played. A player who gives none in time stays put, and
   a bell that's due tolls anyway.
 - A bell that leaves or loses its connection forfeits. A boat that does so stays on the chart and

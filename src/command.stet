@@ -55,7 +55,8 @@ pub const rules = """
   a square of water, or 4 diagonally, and seven times as long in weed. It bends
   around land. A boat hears each toll once, and learns only when it came and
   from which side. It isn't told which toll that was, and an old one can come
-  after a newer one. A toll right under a boat seems to come from the north.
+  after a newer one. A toll right under a boat seems to come from the north,
+  or if that's land, from the next side clockwise that isn't.
 
   A boat rows two squares a turn, or one if it drops a hook. The hook catches
   the bell on its own square or the eight around it, and trembles if the bell

@@ -110,14 +110,41 @@ fn delay_via(chart: Lake, delays: Delays, square: Square, back: Direction) -> In
 }
 
 // The direction that the sound seems to come from, which is that of its quickest path's last step.
-// At the origin there's no such step. It seems to come from the north there, since a special answer
-// would tell a boat which toll it was hearing.
+// At the origin there's no such step, so it's the first direction that has water. One that no other
+// toll could come from would tell a boat which toll it was hearing, and where the bell had been.
 pub fn bearing(chart: Lake, delays: Delays, square: Square) -> Direction {
   require delays[square] is not none
+  claim is_bearing(chart, delays, square, result)
 
-  if delays[square] == 0 { return :n }
+  // No toll seems to come from the land.
+  claim if any way: Direction { chart.step(square, way) is not none } {
+    chart.step(square, result) is not none
+  }
+
+  if delays[square] == 0 {
+    return Direction.all.first_where(back => chart.step(square, back) is not none) else :n
+  }
+
   Direction.all.first_where(back => delay_via(chart, delays, square, back) == delays[square])
     else panic("sound reaches a square from one of its neighbors")
+}
+
+// It's the first direction that the sound could have come from. On a pond of one square, there's
+// none.
+pub spec fn is_bearing(chart: Lake, delays: Delays, square: Square, from: Direction) -> Bool {
+  every back: Direction {
+    if leads_back(chart, delays, square, back) {
+      leads_back(chart, delays, square, from) and Int(from) <= Int(back)
+    }
+  }
+}
+
+spec fn leads_back(chart: Lake, delays: Delays, square: Square, back: Direction) -> Bool {
+  chart.step(square, back) is some(before)
+    and delays[square] is some(delay)
+    and (delay == 0
+      or delays[before] is some(earlier)
+        and delay == earlier + step_time(chart, square, back, before))
 }
 
 // No delay is shorter than a water path allows.

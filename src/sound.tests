@@ -31,9 +31,19 @@ test "a bearing points back along the path, and not straight at the origin" {
   delays = delays_from(across, 0)
   expect bearing(across, delays, square_at(3, 1)) == :w
   expect bearing(across, delays, square_at(1, 1)) == :nw
-  expect bearing(across, delays, 0) == :n
+  expect bearing(across, delays, 0) == :e
+  expect bearing(across, delays_from(across, square_at(1, 1)), square_at(1, 1)) == :n
 }
 
 test "on each lake, sound takes as long there as back" (a: Square, b: Square) {
   for chart in charts.lakes { expect delays_from(chart, a)[b] == delays_from(chart, b)[a] }
+}
+
+// Otherwise a boat that heard that direction would know that the toll was struck right under it.
+test "a toll under a boat sounds like one from further off, even with land to the north" {
+  chart = charts.lakes[each(0..charts.lakes.size)]
+  dock = chart.docks[each(0..4)]
+  heard = bearing(chart, delays_from(chart, dock), dock)
+  expect chart.step(dock, heard) is some(next)
+    and bearing(chart, delays_from(chart, next), dock) == heard
 }

@@ -34,6 +34,17 @@ pub type Water {
       and has_reached(@chart, @tolls[arrival.toll], arrival.square, arrival.hearing.at)
   }
 
+  // It comes from the side that its quickest path does.
+  claim every arrival in @arrivals {
+    0 <= arrival.toll < @tolls.size
+      and sound.is_bearing(
+        @chart,
+        @tolls[arrival.toll].delays,
+        arrival.square,
+        arrival.hearing.from,
+      )
+  }
+
   // Nothing alters a sound that's on its way.
   claim every method { keeps_sounds(old self, self) }
 
@@ -93,6 +104,12 @@ pub fn Water.listen(edit self, boat: Int, square: Square, start: Beat, end: Beat
 fn Water.record(edit self, arrival: Arrival) {
   proved require 0 <= arrival.toll < @tolls.size and not @has_heard(arrival.boat, arrival.toll)
   proved require has_reached(@chart, @tolls[arrival.toll], arrival.square, arrival.hearing.at)
+  proved require sound.is_bearing(
+    @chart,
+    @tolls[arrival.toll].delays,
+    arrival.square,
+    arrival.hearing.from,
+  )
   claim @chart == old @chart and @tolls == old @tolls and @arrivals == old @arrivals + [arrival]
 
   @arrivals.push(arrival)
@@ -106,6 +123,7 @@ fn first_hearing(chart: Lake, toll: Toll, square: Square, start: Beat, end: Beat
     start <= hearing.at < end
       and has_reached(chart, toll, square, hearing.at)
       and (hearing.at == start or not has_reached(chart, toll, square, hearing.at - 1))
+      and sound.is_bearing(chart, toll.delays, square, hearing.from)
   }
 
   at = max(start, toll.struck_at + (try toll.delays[square]))
