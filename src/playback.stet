@@ -12,9 +12,9 @@ pub type Playback { recording: Recording, viewers: List<Viewer> = [] }
 
 pub fn new(take recording: Recording) -> Playback { Playback { recording } }
 
-pub fn Playback.play(edit self, edit mail: List<Letter>, id: ClientId) {
+pub fn Playback.play(edit self, edit mail: List<Letter>, id: ClientId, now: MonotonicTime) {
   @stop(id)
-  @viewers.push(Viewer { id, turn: 0, due: Clock.monotonic() + frame_time })
+  @viewers.push(Viewer { id, turn: 0, due: now + frame_time })
   mail.push(Letter {
     to: id,
     text: "The replay begins. Type stop to stop it, or replay TURN to see one turn.",

@@ -1,4 +1,5 @@
-// A room and its players. Its methods send nothing themselves: they add to the mail.
+// A room and its players. Its methods send nothing themselves: they add to the mail. They're
+// told the time, so that a proof can compare two rooms at the same moment.
 import ./charts
 import ./command { GameCommand, Name, RoomCommand, refusal }
 import ./lake { Lake }
@@ -38,25 +39,31 @@ pub fn Room.join(edit self, edit mail: List<Letter>, id: ClientId, name: Name) {
   }
 }
 
-pub fn Room.leave(edit self, edit mail: List<Letter>, id: ClientId) {
+pub fn Room.leave(edit self, edit mail: List<Letter>, id: ClientId, now: MonotonicTime) {
   player = @players.remove(@seat_of(id))
   @tell_all(edit mail, "{player.name} leaves.")
   if @volunteer == id { @volunteer = none }
   if edit @phase is :playing(current) { current.leave(id) }
   if edit @phase is :finished(showing) { showing.stop(id) }
-  @advance(edit mail)
+  @advance(edit mail, now)
 }
 
-pub fn Room.obey(edit self, edit mail: List<Letter>, id: ClientId, command: RoomCommand) {
+pub fn Room.obey(
+  edit self,
+  edit mail: List<Letter>,
+  id: ClientId,
+  command: RoomCommand,
+  now: MonotonicTime,
+) {
   seat = @seat_of(id)
   match command {
     :who => mail.push(Letter { to: id, text: @roster() })
     :say(message) => @tell_all(edit mail, "<{@players[seat].name}> {message}")
     :be_bell => @choose_bell(edit mail, @players[seat])
     :be_boat => @choose_boat(edit mail, @players[seat])
-    :start(lake) => @start(edit mail, choose_lake(lake))
-    :in_game(what) => @play(edit mail, id, what)
-    :replay(turn) => @replay(edit mail, id, turn)
+    :start(lake) => @start(edit mail, choose_lake(lake), now)
+    :in_game(what) => @play(edit mail, id, what, now)
+    :replay(turn) => @replay(edit mail, id, turn, now)
     :stop => @stop_replay(edit mail, id)
   }
 }
@@ -84,13 +91,13 @@ fn choose_lake(wanted: Text?) -> Lake {
     else fail refusal("The lakes are {charts.lakes.map(chart => chart.name).join(", ")}.")
 }
 
-fn Room.start(edit self, edit mail: List<Letter>, chart: Lake) {
+fn Room.start(edit self, edit mail: List<Letter>, chart: Lake, now: MonotonicTime) {
   @refuse_during_game()
   if @players.size < 2 { fail refusal("A game takes a bell and at least one boat.") }
   var rowers = copy @players
   bell =
     rowers.remove(if @volunteer is some(id) { @seat_of(id) } else { Random.below(rowers.size) })
-  @phase = :playing(round.begin(edit mail, chart, bell, rowers, @turn_time))
+  @phase = :playing(round.begin(edit mail, chart, bell, rowers, @turn_time, now))
   @volunteer = none
 }
 
@@ -98,18 +105,24 @@ fn Room.refuse_during_game(self) {
   if @phase is :playing(_) { fail refusal("A game is under way.") }
 }
 
-fn Room.play(edit self, edit mail: List<Letter>, id: ClientId, command: GameCommand) {
+fn Room.play(
+  edit self,
+  edit mail: List<Letter>,
+  id: ClientId,
+  command: GameCommand,
+  now: MonotonicTime,
+) {
   :playing(current) =
     edit @phase else fail refusal("No game is under way. Type start to begin one.")
   match command {
-    :look => current.look(edit mail, id)
+    :look => current.look(edit mail, id, now)
     :crew(message) => current.tell_crew(edit mail, id, message)
     :wait => current.wait(edit mail, id)
     :bell_order(order) => current.order_bell(edit mail, id, order)
     :boat_order(order) => current.order_boat(edit mail, id, order)
   }
 
-  @advance(edit mail)
+  @advance(edit mail, now)
 }
 
 // Whether `advance` has anything to do.
@@ -123,25 +136,24 @@ pub fn Room.is_due(self, now: MonotonicTime) -> Bool {
 
 // Plays the turn if everyone is ready or time is up, ends the game if it's over, and sends the
 // replay's frames as they fall due.
-pub fn Room.advance(edit self, edit mail: List<Letter>) {
-  now = Clock.monotonic()
+pub fn Room.advance(edit self, edit mail: List<Letter>, now: MonotonicTime) {
   if edit @phase is :finished(showing) { showing.advance(edit mail, now) }
 
   :playing(current) = edit @phase else return
-  if current.ending() is none and current.is_due(now) { current.play_turn(edit mail) }
+  if current.ending() is none and current.is_due(now) { current.play_turn(edit mail, now) }
   ending = current.ending() else return
   var showing = playback.new(current.recording())
   @tell_all(edit mail, "\n== {ending} ==")
-  for player in @players { showing.play(edit mail, player.id) }
+  for player in @players { showing.play(edit mail, player.id, now) }
   @phase = :finished(showing)
 }
 
-fn Room.replay(edit self, edit mail: List<Letter>, id: ClientId, turn: Int?) {
+fn Room.replay(edit self, edit mail: List<Letter>, id: ClientId, turn: Int?, now: MonotonicTime) {
   :finished(showing) = edit @phase else fail refusal("There's no replay until a game has ended.")
   if turn is some(wanted) {
     showing.show(edit mail, id, wanted)
   } else {
-    showing.play(edit mail, id)
+    showing.play(edit mail, id, now)
   }
 }
 

@@ -26,6 +26,7 @@ pub fn begin(
   bell: Player,
   rowers: [Player],
   turn_time: Duration,
+  now: MonotonicTime,
 ) -> Round {
   claim result.bell == bell and result.rowers == rowers
   claim every boat in result.played.boats { lake.distance(boat.square, result.played.bell) >= 5 }
@@ -35,14 +36,14 @@ pub fn begin(
 
   places = hiding_places(chart, docks)
   played = game.new(chart, places[Random.below(places.size)], docks)
-  round = Round { played, bell, rowers, turn_time, deadline: Clock.monotonic() + turn_time }
+  round = Round { played, bell, rowers, turn_time, deadline: now + turn_time }
   for player in round.players() {
     mail.push(Letter {
       to: player.id,
       text: "\n== Night falls on {chart.name}. {bell.name} is the bell. ==",
     })
 
-    round.look(edit mail, player.id)
+    round.look(edit mail, player.id, now)
   }
 
   round
@@ -77,10 +78,15 @@ fn Round.boat_of(self, id: ClientId) -> Int? {
   @rowers.find_where(rower => rower.id == id) else panic("everyone in the room is in its game")
 }
 
-pub fn Round.look(self, edit mail: List<Letter>, id: ClientId) {
-  seconds = max((@deadline - Clock.monotonic()).ms(), 0).ceil_div(1000)
+pub fn Round.look(self, edit mail: List<Letter>, id: ClientId, now: MonotonicTime) {
+  mail.push(Letter { to: id, text: @prompt(id, now) })
+}
+
+// A player's map, and what they can do next.
+fn Round.prompt(self, id: ClientId, now: MonotonicTime) -> Text {
+  seconds = max((@deadline - now).ms(), 0).ceil_div(1000)
   turn = "Turn {@played.turn + 1} of {game.last_turn}, {seconds}s left."
-  text = if @boat_of(id) is some(boat) {
+  if @boat_of(id) is some(boat) {
     map = screen.boat_map(view.from_boat(@played, boat), @rower_names())
     "{map}\n{turn} You are boat {boat + 1}: row, hook or wait?"
   } else {
@@ -88,8 +94,6 @@ pub fn Round.look(self, edit mail: List<Letter>, id: ClientId) {
     duty = if @played.must_toll() { " You will toll, whichever you choose." } else { "" }
     "{map}\n{turn} You are the bell: creep, toll or wait?{duty}"
   }
-
-  mail.push(Letter { to: id, text })
 }
 
 pub fn Round.tell_crew(self, edit mail: List<Letter>, id: ClientId, message: Str) {
@@ -153,26 +157,28 @@ fn Round.awaited(self) -> List<Player> {
 
 pub fn Round.is_due(self, now: MonotonicTime) -> Bool { now >= @deadline or @awaited().is_empty() }
 
-pub fn Round.play_turn(edit self, edit mail: List<Letter>) {
+pub fn Round.play_turn(edit self, edit mail: List<Letter>, now: MonotonicTime) {
   late = @awaited()
 
   // allow(slow-guard): a game has at most eight casts and four boats to look through.
   @played.play_turn()
-  @deadline = Clock.monotonic() + @turn_time
-  for player in @players() {
-    if late.has(player) {
-      mail.push(Letter { to: player.id, text: "Time is up, so you stay where you are." })
-    }
+  @deadline = now + @turn_time
+  mail.append(@players().map(player => {
+    Letter { to: player.id, text: @report(player.id, late.has(player), now) }
+  }))
+}
 
-    news = if @boat_of(player.id) is some(boat) {
-      screen.boat_news(view.from_boat(@played, boat), @rower_names())
-    } else {
-      screen.bell_news(@played, @rower_names())
-    }
-
-    mail.push(Letter { to: player.id, text: "\n== Turn {@played.turn} ==\n{news.join("\n")}" })
-    if @ending() is none { @look(edit mail, player.id) }
+// What a player is told of the turn that has just been played.
+fn Round.report(self, id: ClientId, was_late: Bool, now: MonotonicTime) -> Text {
+  news = if @boat_of(id) is some(boat) {
+    screen.boat_news(view.from_boat(@played, boat), @rower_names())
+  } else {
+    screen.bell_news(@played, @rower_names())
   }
+
+  warning = if was_late { "Time is up, so you stay where you are.\n" } else { "" }
+  next = if @ending() is none { "\n{@prompt(id, now)}" } else { "" }
+  "{warning}\n== Turn {@played.turn} ==\n{news.join("\n")}{next}"
 }
 
 pub fn Round.leave(edit self, id: ClientId) {

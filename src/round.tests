@@ -20,9 +20,9 @@ fn bobs_night(bell: Square, steps: [Direction]) -> (Text, Int) {
   for turn in 1..=6 {
     order = if steps.get(turn - 2) is some(step) { Order { steps: [step] } } else { Order {} }
     round.order_bell(edit mail, 0, order)
-    round.look(edit mail, 1)
+    round.look(edit mail, 1, Clock.monotonic())
     round.wait(edit mail, 1)
-    round.play_turn(edit mail)
+    round.play_turn(edit mail, Clock.monotonic())
   }
 
   told = mail.filter(letter => letter.to == 1).map(letter => letter.text).join("\n")
@@ -41,7 +41,14 @@ fn player(id: ClientId) -> Player { Player { id, name: "p{id}" } }
 
 fn random_start(chart: Lake, boats: Int) -> Game {
   var mail = List<Letter>()
-  begin(edit mail, chart, player(0), List.filled_by(boats, boat => player(boat + 1)), 90s).played
+  begin(
+    edit mail,
+    chart,
+    player(0),
+    List.filled_by(boats, boat => player(boat + 1)),
+    90s,
+    Clock.monotonic(),
+  ).played
 }
 
 test "each boat starts at a dock of its own, with its share of the hooks" {

@@ -64,7 +64,7 @@ pub fn State.leave(edit self, edit tx: Tx, id: ClientId) {
 pub fn State.obey(edit self, edit tx: Tx, id: ClientId, command: RoomCommand) {
   var mail = List<Letter>()
   name = @room_of(id)
-  @rooms.at_to_edit(name).obey(edit mail, id, command)
+  @rooms.at_to_edit(name).obey(edit mail, id, command, Clock.monotonic())
   @deliver(edit tx, mail)
 }
 
@@ -86,7 +86,7 @@ pub fn keep_time() {
 fn State.advance(edit self, edit tx: Tx, name: Str) {
   var mail = List<Letter>()
   edit due = @rooms.get_to_edit(name) else return  // Its last player has just left.
-  due.advance(edit mail)
+  due.advance(edit mail, Clock.monotonic())
   @deliver(edit tx, mail)
 }
 
@@ -96,7 +96,7 @@ fn State.room_of(self, id: ClientId) -> Name {
 
 fn State.remove_from_room(edit self, edit tx: Tx, id: ClientId, name: Name) {
   var mail = List<Letter>()
-  @rooms.at_to_edit(name).leave(edit mail, id)
+  @rooms.at_to_edit(name).leave(edit mail, id, Clock.monotonic())
   if @rooms.at(name).is_empty() { @rooms.remove(name) }
   @clients.at_to_edit(id).room = none
   @deliver(edit tx, mail)
