@@ -54,6 +54,7 @@ pub type Game {
   pub readonly scenes: List<Scene>,  // one for each turn, from turn 0
 }
   claim @scenes.size == @turn + 1
+  claim every scene in @scenes { scene.boats.size == @boats.size }
   claim can_follow(@water.chart, @bell, @bell_plan, bell_speed)
   claim every boat in @boats { is_sound(@water.chart, boat) }
 

@@ -32,13 +32,41 @@ pub fn from_boat(played: Game, boat: Int) -> BoatView {
   }
 }
 
-fn track(played: Game, boat: Int) -> List<Square> { played.scenes.map(scene => scene.boats[boat]) }
+fn track(played: Game, boat: Int) -> List<Square> {
+  require 0 <= boat < played.boats.size
+  claim never panics
+  claim result.size == played.turn + 1
+  claim every turn, square in result { square == played.scenes[turn].boats[boat] }
 
-// Take two games in which the boats did the same, the hooks had the same luck, and this boat heard
-// the same. It can't tell them apart, however the bell, its tolls and the others' hearings differ.
+  played.scenes.map(scene => scene.boats[boat])
+}
+
+// Whether the boats lie in the same places in two games, their hooks have had the same luck, and
+// this one has heard the same. The bell, its tolls, everyone's plans and what the other boats have
+// heard may all differ.
+pub spec fn have_same_clues(a: Game, b: Game, boat: Int) -> Bool {
+  a.boats.size == b.boats.size
+    and (every number in 0..a.boats.size {
+      a.boats[number].square == b.boats[number].square
+        and a.boats[number].hooks == b.boats[number].hooks
+    })
+    and a.casts == b.casts
+    and is_permutation(water.heard_by(a.water, boat), water.heard_by(b.water, boat))
+}
+
+// The same, and the boats got there the same way, on the same lake.
+pub spec fn look_alike(a: Game, b: Game, boat: Int) -> Bool {
+  have_same_clues(a, b, boat)
+    and a.water.chart == b.water.chart
+    and a.turn == b.turn
+    and every turn in 0..=a.turn { a.scenes[turn].boats == b.scenes[turn].boats }
+}
+
 pub proof fn hides_the_bell(a: Game, b: Game, boat: Int) {
-  require a.water.chart == b.water.chart and a.turn == b.turn
-  require a.boats == b.boats and a.casts == b.casts and track(a, boat) == track(b, boat)
-  require a.water.hearings(boat) == b.water.hearings(boat)
+  require 0 <= boat < a.boats.size, look_alike(a, b, boat)
   claim from_boat(a, boat) == from_boat(b, boat)
+
+  water.hides_the_order(a.water, b.water, boat)
+  prove surface(a).hulls == surface(b).hulls
+  prove track(a, boat) == track(b, boat)
 }

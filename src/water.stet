@@ -152,13 +152,22 @@ spec fn is_prompt(
 // toll was the older.
 pub fn Water.hearings(self, boat: Int) -> List<Hearing> {
   claim every i in 1..result.size { result[i - 1].sort_key() <= result[i].sort_key() }
-  claim is_permutation(
-    result,
-    @arrivals.filter(arrival => arrival.boat == boat).map(arrival => arrival.hearing),
-  )
+  claim is_permutation(result, heard_by(self, boat))
 
   @arrivals
     .filter(arrival => arrival.boat == boat)
     .map(arrival => arrival.hearing)
     .sorted_by(hearing => hearing.sort_key())
+}
+
+pub spec fn heard_by(waters: Water, boat: Int) -> [Hearing] {
+  waters.arrivals.filter(arrival => arrival.boat == boat).map(arrival => arrival.hearing)
+}
+
+// It makes no difference which toll gave which hearing.
+pub proof fn hides_the_order(a: Water, b: Water, boat: Int) {
+  require is_permutation(heard_by(a, boat), heard_by(b, boat))
+  claim a.hearings(boat) == b.hearings(boat)
+
+  permutation_sorted(a.hearings(boat), b.hearings(boat), (x, y) => x.sort_key() < y.sort_key())
 }
