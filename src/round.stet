@@ -1,4 +1,6 @@
 // A game with its players: who moves which piece, and who is told what.
+part secrecy/round
+
 import ./command { refusal }
 import ./game { Game, IllegalOrder, Order, Outcome, Plan }
 import ./lake { Lake, Square, area, square_name }
@@ -146,6 +148,8 @@ fn Round.confirm(self, edit mail: List<Letter>, id: ClientId, text: Str) {
 
 // The players who have yet to give an order this turn.
 fn Round.awaited(self) -> List<Player> {
+  claim result == awaited_among(self, @rowers.size)
+
   var players = List<Player>()
   if @played.bell_plan is none { players.push(@bell) }
   for number, rower in @rowers {
@@ -155,17 +159,37 @@ fn Round.awaited(self) -> List<Player> {
   players
 }
 
+// Those of them who are the bell, or in one of the first `count` boats.
+spec fn awaited_among(round: Round, count: Int) -> [Player] {
+  if count <= 0 or count > round.rowers.size {
+    return if round.played.bell_plan is none { [round.bell] } else { [] }
+  }
+
+  rower = round.rowers[count - 1]
+  is_awaited = round.played.boats[count - 1].plan is none and not round.departed.has(rower.id)
+  if is_awaited {
+    awaited_among(round, count - 1) + [rower]
+  } else {
+    awaited_among(round, count - 1)
+  }
+}
+
 pub fn Round.is_due(self, now: MonotonicTime) -> Bool { now >= @deadline or @awaited().is_empty() }
 
 pub fn Round.play_turn(edit self, edit mail: List<Letter>, now: MonotonicTime) {
+  claim mail == old mail + @reports((old self).awaited(), now)
+
   late = @awaited()
 
   // allow(slow-guard): a game has at most eight casts and four boats to look through.
   @played.play_turn()
   @deadline = now + @turn_time
-  mail.append(@players().map(player => {
-    Letter { to: player.id, text: @report(player.id, late.has(player), now) }
-  }))
+  mail.append(@reports(late, now))
+}
+
+fn Round.reports(self, late: [Player], now: MonotonicTime) -> List<Letter> {
+  @players()
+    .map(player => Letter { to: player.id, text: @report(player.id, late.has(player), now) })
 }
 
 // What a player is told of the turn that has just been played.

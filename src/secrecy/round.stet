@@ -1,0 +1,108 @@
+// Proves that a round tells a boat nothing but its clues. Each proof takes two rounds that look
+// alike to one boat's player, has the same thing happen in both, and shows that the player is sent
+// the same. The server runs none of this.
+part of round
+
+// Whether this player rows in both rounds, and their boat has the same clues in both.
+pub spec fn have_same_clues(a: Round, b: Round, id: ClientId) -> Bool {
+  id != a.bell.id
+    and a.rowers.find_where(rower => rower.id == id) is some(boat)
+    and view.have_same_clues(a.played, b.played, boat)
+}
+
+// The same, and nothing else that they may know differs. That includes who has given an order.
+pub spec fn look_alike(a: Round, b: Round, id: ClientId) -> Bool {
+  identical(a, Round { ..b, played: a.played })
+    and id != a.bell.id
+    and a.rowers.find_where(rower => rower.id == id) is some(boat)
+    and view.look_alike(a.played, b.played, boat)
+    and (a.played.bell_plan is none) == (b.played.bell_plan is none)
+    and every number in 0..a.rowers.size {
+      (a.played.boats[number].plan is none) == (b.played.boats[number].plan is none)
+    }
+}
+
+// Whether two lots of mail have the same letters for this player, in the same places.
+pub spec fn read_alike(a: [Letter], b: [Letter], id: ClientId) -> Bool {
+  a.size == b.size and every i in 0..a.size {
+    a[i].to == b[i].to and (a[i].to != id or a[i].text == b[i].text)
+  }
+}
+
+pub proof fn screens_agree(a: Round, b: Round, id: ClientId, was_late: Bool, now: MonotonicTime) {
+  require look_alike(a, b, id)
+  claim a.prompt(id, now) == b.prompt(id, now)
+  claim a.report(id, was_late, now) == b.report(id, was_late, now)
+
+  if a.rowers.find_where(rower => rower.id == id) is some(boat) {
+    view.hides_the_bell(a.played, b.played, boat)
+  }
+}
+
+pub proof fn waits_agree(a: Round, b: Round, id: ClientId, count: Int) {
+  require look_alike(a, b, id), 0 <= count <= a.rowers.size
+  claim awaited_among(a, count) == awaited_among(b, count)
+
+  if count > 0 { waits_agree(a, b, id, count - 1) }
+}
+
+// A round and its mail. A lemma can't edit them, so it calls these methods, which edit a copy.
+pub data Sent { round: Round, mail: List<Letter> }
+
+pub fn Sent.after_turn(self, now: MonotonicTime) -> Sent {
+  var next = copy self
+  next.round.play_turn(edit next.mail, now)
+  next
+}
+
+pub spec fn are_alike(a: Sent, b: Sent, id: ClientId) -> Bool {
+  look_alike(a.round, b.round, id) and read_alike(a.mail, b.mail, id)
+}
+
+pub proof fn turn_keeps_secrets(a: Sent, b: Sent, id: ClientId, now: MonotonicTime) {
+  require are_alike(a, b, id)
+  claim if a.after_turn(now) returns x
+      and b.after_turn(now) returns y
+      and have_same_clues(x.round, y.round, id) {
+    are_alike(x, y, id)
+  }
+
+  waits_agree(a.round, b.round, id, a.round.rowers.size)
+  if a.after_turn(now) returns x
+      and b.after_turn(now) returns y
+      and have_same_clues(x.round, y.round, id) {
+    prove look_alike(x.round, y.round, id)
+    prove a.round.awaited() == b.round.awaited()
+    reports_agree(x.round, y.round, id, a.round.awaited(), now)
+    joined_mail_agrees(
+      a.mail,
+      b.mail,
+      x.round.reports(a.round.awaited(), now),
+      y.round.reports(b.round.awaited(), now),
+      id,
+    )
+  }
+}
+
+proof fn reports_agree(a: Round, b: Round, id: ClientId, late: [Player], now: MonotonicTime) {
+  require look_alike(a, b, id)
+  claim if a.reports(late, now) returns x and b.reports(late, now) returns y {
+    read_alike(x, y, id)
+  }
+
+  screens_agree(a, b, id, true, now)
+  screens_agree(a, b, id, false, now)
+  prove a.players() == b.players()
+}
+
+pub proof fn joined_mail_agrees(
+  a: [Letter],
+  b: [Letter],
+  more_a: [Letter],
+  more_b: [Letter],
+  id: ClientId,
+) {
+  claim if read_alike(a, b, id) and read_alike(more_a, more_b, id) {
+    read_alike(a + more_a, b + more_b, id)
+  }
+}
