@@ -114,14 +114,7 @@ fn Room.play(
 ) {
   :playing(current) =
     edit @phase else fail refusal("No game is under way. Type start to begin one.")
-  match command {
-    :look => current.look(edit mail, id, now)
-    :crew(message) => current.tell_crew(edit mail, id, message)
-    :wait => current.wait(edit mail, id)
-    :bell_order(order) => current.order_bell(edit mail, id, order)
-    :boat_order(order) => current.order_boat(edit mail, id, order)
-  }
-
+  current.obey(edit mail, id, command, now)
   @advance(edit mail, now)
 }
 

@@ -1,7 +1,7 @@
 // A game with its players: who moves which piece, and who is told what.
 part secrecy/round
 
-import ./command { refusal }
+import ./command { GameCommand, Refusal, refusal }
 import ./game { Game, IllegalOrder, Order, Outcome, Plan }
 import ./lake { Lake, Square, area, square_name }
 import ./replay { Recording }
@@ -80,7 +80,23 @@ fn Round.boat_of(self, id: ClientId) -> Int? {
   @rowers.find_where(rower => rower.id == id) else panic("everyone in the room is in its game")
 }
 
-pub fn Round.look(self, edit mail: List<Letter>, id: ClientId, now: MonotonicTime) {
+pub fn Round.obey(
+  edit self,
+  edit mail: List<Letter>,
+  id: ClientId,
+  command: GameCommand,
+  now: MonotonicTime,
+) {
+  match command {
+    :look => @look(edit mail, id, now)
+    :crew(message) => @tell_crew(edit mail, id, message)
+    :wait => @wait(edit mail, id)
+    :bell_order(order) => @order_bell(edit mail, id, order)
+    :boat_order(order) => @order_boat(edit mail, id, order)
+  }
+}
+
+fn Round.look(self, edit mail: List<Letter>, id: ClientId, now: MonotonicTime) {
   mail.push(Letter { to: id, text: @prompt(id, now) })
 }
 
@@ -98,14 +114,14 @@ fn Round.prompt(self, id: ClientId, now: MonotonicTime) -> Text {
   }
 }
 
-pub fn Round.tell_crew(self, edit mail: List<Letter>, id: ClientId, message: Str) {
+fn Round.tell_crew(self, edit mail: List<Letter>, id: ClientId, message: Str) {
   sender = @rowers[@boat_of(id) else fail refusal("Only the boats have a crew.")]
   for rower in @crew() {
     mail.push(Letter { to: rower.id, text: "<{sender.name} to crew> {message}" })
   }
 }
 
-pub fn Round.order_bell(edit self, edit mail: List<Letter>, id: ClientId, order: Order) {
+fn Round.order_bell(edit self, edit mail: List<Letter>, id: ClientId, order: Order) {
   if id != @bell.id { fail refusal("You're a boat. You can row, hook or wait.") }
   @played.order_bell(order) catch illegal { fail refusal(explain(illegal)) }
   plan = @played.bell_plan else panic("the order was taken")
@@ -113,7 +129,7 @@ pub fn Round.order_bell(edit self, edit mail: List<Letter>, id: ClientId, order:
   @confirm(edit mail, id, "You will {describe_move("creep", @played.bell, plan)}{deed}.")
 }
 
-pub fn Round.order_boat(edit self, edit mail: List<Letter>, id: ClientId, order: Order) {
+fn Round.order_boat(edit self, edit mail: List<Letter>, id: ClientId, order: Order) {
   number = @boat_of(id) else fail refusal("You're the bell. You can creep, toll or wait.")
   @played.order_boat(number, order) catch illegal { fail refusal(explain(illegal)) }
   boat = @played.boats[number]
@@ -122,7 +138,7 @@ pub fn Round.order_boat(edit self, edit mail: List<Letter>, id: ClientId, order:
   @confirm(edit mail, id, "You will {describe_move("row", boat.square, plan)}{deed}.")
 }
 
-pub fn Round.wait(edit self, edit mail: List<Letter>, id: ClientId) {
+fn Round.wait(edit self, edit mail: List<Letter>, id: ClientId) {
   if id == @bell.id {
     @order_bell(edit mail, id, Order {})
   } else {

@@ -106,3 +106,104 @@ pub proof fn joined_mail_agrees(
     read_alike(a + more_a, b + more_b, id)
   }
 }
+
+pub type Answer = obeyed(Sent) | refused(Refusal)
+
+pub fn Sent.after_command(
+  self,
+  sender: ClientId,
+  command: GameCommand,
+  now: MonotonicTime,
+) -> Answer {
+  var next = copy self
+  next.round.obey(edit next.mail, sender, command, now) catch why { return :refused(why) }
+  :obeyed(next)
+}
+
+pub proof fn own_command_keeps_secrets(
+  a: Sent,
+  b: Sent,
+  id: ClientId,
+  command: GameCommand,
+  now: MonotonicTime,
+) {
+  require are_alike(a, b, id)
+  claim if a.after_command(id, command, now) returns x
+      and b.after_command(id, command, now) returns y {
+    match (x, y) {
+      (:obeyed(one), :obeyed(other)) => are_alike(one, other, id)
+      (:refused(one), :refused(other)) => one == other
+      else => false
+    }
+  }
+
+  screens_agree(a.round, b.round, id, false, now)
+  if a.after_command(id, command, now) returns :obeyed(x)
+      and b.after_command(id, command, now) returns :obeyed(y) {
+    prove look_alike(x.round, y.round, id)
+    waits_agree(x.round, y.round, id, x.round.rowers.size)
+  }
+}
+
+pub spec fn is_order(command: GameCommand) -> Bool {
+  command is :wait | :bell_order(_) | :boat_order(_)
+}
+
+pub proof fn other_command_keeps_secrets(
+  a: Sent,
+  b: Sent,
+  id: ClientId,
+  sender: ClientId,
+  one: GameCommand,
+  other: GameCommand,
+  now: MonotonicTime,
+) {
+  require are_alike(a, b, id), sender != id, one == other or is_order(one) and is_order(other)
+  claim if a.after_command(sender, one, now) returns :obeyed(x)
+      and b.after_command(sender, other, now) returns :obeyed(y) {
+    are_alike(x, y, id)
+  }
+
+  if is_order(one) {
+    order_is_sealed(a, sender, one, now)
+    order_is_sealed(b, sender, other, now)
+  }
+}
+
+// An order only sets its sender's plan, and only they are told of it.
+proof fn order_is_sealed(before: Sent, sender: ClientId, command: GameCommand, now: MonotonicTime) {
+  require is_order(command)
+  claim if before.after_command(sender, command, now) returns :obeyed(after) {
+    was = before.round.played
+    played = after.round.played
+    boat = before.round.boat_of(sender)
+    identical(after.round, Round { ..before.round, played })
+      and identical(played.water, was.water)
+      and played.turn == was.turn
+      and played.casts == was.casts
+      and played.scenes == was.scenes
+      and (played.bell_plan is none) == (was.bell_plan is none and boat is not none)
+      and (every number in 0..was.boats.size {
+        played.boats[number].square == was.boats[number].square
+          and played.boats[number].hooks == was.boats[number].hooks
+          and (played.boats[number].plan is none)
+            == (was.boats[number].plan is none and boat != number)
+      })
+      and after.mail.size == before.mail.size + 1
+      and after.mail[..before.mail.size] == before.mail
+      and after.mail[before.mail.size].to == sender
+  }
+}
+
+pub fn Sent.after_leaving(self, leaver: ClientId) -> Sent {
+  var next = copy self
+  next.round.leave(leaver)
+  next
+}
+
+pub proof fn leaving_keeps_secrets(a: Sent, b: Sent, id: ClientId, leaver: ClientId) {
+  require are_alike(a, b, id)
+  claim if a.after_leaving(leaver) returns x and b.after_leaving(leaver) returns y {
+    are_alike(x, y, id)
+  }
+}
