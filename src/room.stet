@@ -1,7 +1,9 @@
 // A room and its players. Its methods send nothing themselves: they add to the mail. They're
 // told the time, so that a proof can compare two rooms at the same moment.
+part secrecy/room
+
 import ./charts
-import ./command { GameCommand, Name, RoomCommand, refusal }
+import ./command { GameCommand, Name, Refusal, RoomCommand, refusal }
 import ./lake { Lake }
 import ./playback { Playback }
 import ./round { Round }
@@ -29,6 +31,10 @@ pub fn new(turn_time: Duration) -> Room { Room { turn_time } }
 pub fn Room.is_empty(self) -> Bool { @players.is_empty() }
 
 pub fn Room.join(edit self, edit mail: List<Letter>, id: ClientId, name: Name) {
+  claim if old @phase is :playing(_) {
+    fails Refusal { reason: "A game is under way in that room." }
+  }
+
   if @phase is :playing(_) { fail refusal("A game is under way in that room.") }
   if @players.size >= max_players { fail refusal("That room is full.") }
   if @players.any(player => player.name == name) { fail refusal("That name is taken there.") }
@@ -40,12 +46,16 @@ pub fn Room.join(edit self, edit mail: List<Letter>, id: ClientId, name: Name) {
 }
 
 pub fn Room.leave(edit self, edit mail: List<Letter>, id: ClientId, now: MonotonicTime) {
+  @unseat(edit mail, id)
+  @advance(edit mail, now)
+}
+
+fn Room.unseat(edit self, edit mail: List<Letter>, id: ClientId) {
   player = @players.remove(@seat_of(id))
   @tell_all(edit mail, "{player.name} leaves.")
   if @volunteer == id { @volunteer = none }
   if edit @phase is :playing(current) { current.leave(id) }
   if edit @phase is :finished(showing) { showing.stop(id) }
-  @advance(edit mail, now)
 }
 
 pub fn Room.obey(
@@ -168,5 +178,7 @@ fn Room.roster(self) -> Text {
 }
 
 fn Room.tell_all(self, edit mail: List<Letter>, text: Str) {
+  claim mail == old mail + @players.map(player => Letter { to: player.id, text })
+
   for player in @players { mail.push(Letter { to: player.id, text }) }
 }

@@ -46,6 +46,14 @@ pub proof fn waits_agree(a: Round, b: Round, id: ClientId, count: Int) {
   if count > 0 { waits_agree(a, b, id, count - 1) }
 }
 
+// Neither when a turn is played nor when the game ends depends on a secret.
+pub proof fn timing_keeps_secrets(a: Round, b: Round, id: ClientId, now: MonotonicTime) {
+  require look_alike(a, b, id)
+  claim a.is_due(now) == b.is_due(now) and a.ending() == b.ending()
+
+  waits_agree(a, b, id, a.rowers.size)
+}
+
 // A round and its mail. A lemma can't edit them, so it calls these methods, which edit a copy.
 pub data Sent { round: Round, mail: List<Letter> }
 
