@@ -30,7 +30,10 @@ pub fn begin(
   turn_time: Duration,
   now: MonotonicTime,
 ) -> Round {
-  claim result.bell == bell and result.rowers == rowers
+  claim mail == old mail + result.greetings(now)
+  claim result.bell == bell and result.rowers == rowers and result.departed.is_empty()
+  claim result.turn_time == turn_time and result.deadline == now + turn_time
+  claim identical(result.played, game.new(chart, result.played.bell, result.played.scenes[0].boats))
   claim every boat in result.played.boats { lake.distance(boat.square, result.played.bell) >= 5 }
 
   var free = copy chart.docks, docks = List<Square>()
@@ -39,16 +42,16 @@ pub fn begin(
   places = hiding_places(chart, docks)
   played = game.new(chart, places[Random.below(places.size)], docks)
   round = Round { played, bell, rowers, turn_time, deadline: now + turn_time }
-  for player in round.players() {
-    mail.push(Letter {
-      to: player.id,
-      text: "\n== Night falls on {chart.name}. {bell.name} is the bell. ==",
-    })
-
-    round.look(edit mail, player.id, now)
-  }
-
+  mail.append(round.greetings(now))
   round
+}
+
+fn Round.greetings(self, now: MonotonicTime) -> List<Letter> {
+  @players().map(player => Letter { to: player.id, text: @greeting(player.id, now) })
+}
+
+fn Round.greeting(self, id: ClientId, now: MonotonicTime) -> Text {
+  "\n== Night falls on {@played.water.chart.name}. {@bell.name} is the bell. ==\n{@prompt(id, now)}"
 }
 
 fn hiding_places(chart: Lake, docks: [Square]) -> List<Square> {

@@ -62,6 +62,15 @@ pub spec fn look_alike(a: Game, b: Game, boat: Int) -> Bool {
     and every turn in 0..=a.turn { a.scenes[turn].boats == b.scenes[turn].boats }
 }
 
+// Games start out alike, wherever the bell is put.
+pub proof fn hides_the_start(chart: Lake, one: Square, other: Square, docks: [Square], boat: Int) {
+  require chart.is_wet(one), chart.is_wet(other)
+  require not docks.is_empty(), docks.all(dock => chart.is_wet(dock))
+  claim if game.new(chart, one, docks) returns a and game.new(chart, other, docks) returns b {
+    look_alike(a, b, boat)
+  }
+}
+
 pub proof fn hides_the_bell(a: Game, b: Game, boat: Int) {
   require 0 <= boat < a.boats.size, look_alike(a, b, boat)
   claim from_boat(a, boat) == from_boat(b, boat)

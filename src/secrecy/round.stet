@@ -39,6 +39,15 @@ pub proof fn screens_agree(a: Round, b: Round, id: ClientId, was_late: Bool, now
   }
 }
 
+// `begin` sends these greetings, and nothing else.
+pub proof fn start_keeps_secrets(a: Round, b: Round, id: ClientId, now: MonotonicTime) {
+  require look_alike(a, b, id)
+  claim if a.greetings(now) returns x and b.greetings(now) returns y { read_alike(x, y, id) }
+
+  screens_agree(a, b, id, false, now)
+  prove a.players() == b.players()
+}
+
 pub proof fn waits_agree(a: Round, b: Round, id: ClientId, count: Int) {
   require look_alike(a, b, id), 0 <= count <= a.rowers.size
   claim awaited_among(a, count) == awaited_among(b, count)
