@@ -247,6 +247,20 @@ test "a turn is played after 90 seconds, with the orders that it has" with scena
   })
 }
 
+test "a player can't put off the turn by changing their order, looking or talking" with scenarios {
+  with_server(() => {
+    _ = start_game(["ann", "bob", "cat"])
+    for line in ["hook", "look", "wait", "say soon", "row x", "hook", "who", "leave"] {
+      wait(10s)
+      _ = send("cat", line)
+    }
+
+    expect not receive("bob").contains("== Turn")
+    wait(10s)
+    expect receive("bob").count("== Turn") == 1
+  })
+}
+
 test "a game that nobody plays still reaches dawn" with scenarios {
   with_server(() => {
     _ = start_game(["ann", "bob"])

@@ -46,6 +46,8 @@ pub fn Room.join(edit self, edit mail: List<Letter>, id: ClientId, name: Name) {
 }
 
 pub fn Room.leave(edit self, edit mail: List<Letter>, id: ClientId, now: MonotonicTime) {
+  claim keeps_time(old self, self, now)
+
   @unseat(edit mail, id)
   @advance(edit mail, now)
 }
@@ -65,6 +67,8 @@ pub fn Room.obey(
   command: RoomCommand,
   now: MonotonicTime,
 ) {
+  claim keeps_time(old self, self, now)
+
   seat = @seat_of(id)
   match command {
     :who => mail.push(Letter { to: id, text: @roster() })
@@ -130,6 +134,8 @@ fn Room.play(
 
 // Whether `advance` has anything to do.
 pub fn Room.is_due(self, now: MonotonicTime) -> Bool {
+  claim if @phase is :playing(current) { result == round.is_ready(current, now) }
+
   match @phase {
     :gathering => false
     :playing(current) => current.is_due(now)
@@ -140,6 +146,28 @@ pub fn Room.is_due(self, now: MonotonicTime) -> Bool {
 // Plays the turn if everyone is ready or time is up, ends the game if it's over, and sends the
 // replay's frames as they fall due.
 pub fn Room.advance(edit self, edit mail: List<Letter>, now: MonotonicTime) {
+  claim keeps_time(old self, self, now)
+
+  // A turn is played when it's ready, and no sooner.
+  claim if old @phase is :playing(before) and @phase is :playing(after) {
+    round.is_next_turn(before, after, now) == round.is_ready(before, now)
+  }
+
+  // While the game goes on, the room adds nothing to what its round does and sends.
+  claim if old @phase is :playing(before) and @phase is :playing(after) {
+    was = round.Sent { round: before, mail: old mail }
+    identical(self, Room { ..old self, phase: @phase })
+      and if round.is_ready(before, now) {
+        was.after_turn(now) returns _
+          and identical(was.after_turn(now), round.Sent { round: after, mail })
+      } else {
+        identical(after, before) and mail == old mail
+      }
+  }
+
+  // A game that's over doesn't linger.
+  claim if @phase is :playing(current) { current.ending() is none }
+
   if edit @phase is :finished(showing) { showing.advance(edit mail, now) }
 
   :playing(current) = edit @phase else return
@@ -149,6 +177,16 @@ pub fn Room.advance(edit self, edit mail: List<Letter>, now: MonotonicTime) {
   @tell_all(edit mail, "\n== {ending} ==")
   for player in @players { showing.play(edit mail, player.id, now) }
   @phase = :finished(showing)
+}
+
+// Nothing puts off a turn's deadline, except playing that turn.
+spec fn keeps_time(before: Room, after: Room, now: MonotonicTime) -> Bool {
+  :playing(was) = before.phase else return true
+  match after.phase {
+    :playing(current) => round.is_same_turn(was, current) or round.is_next_turn(was, current, now)
+    :finished(_) => true
+    :gathering => false
+  }
 }
 
 fn Room.replay(edit self, edit mail: List<Letter>, id: ClientId, turn: Int?, now: MonotonicTime) {

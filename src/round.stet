@@ -180,6 +180,13 @@ fn Round.awaited(self) -> List<Player> {
 
 // Those of them who are the bell, or in one of the first `count` boats.
 spec fn awaited_among(round: Round, count: Int) -> [Player] {
+  claim if 0 <= count <= round.rowers.size {
+    result.is_empty()
+      == (round.played.bell_plan is not none and every number in 0..count {
+        round.played.boats[number].plan is not none or round.departed.has(round.rowers[number].id)
+      })
+  }
+
   if count <= 0 or count > round.rowers.size {
     return if round.played.bell_plan is none { [round.bell] } else { [] }
   }
@@ -193,7 +200,31 @@ spec fn awaited_among(round: Round, count: Int) -> [Player] {
   }
 }
 
-pub fn Round.is_due(self, now: MonotonicTime) -> Bool { now >= @deadline or @awaited().is_empty() }
+pub fn Round.is_due(self, now: MonotonicTime) -> Bool {
+  claim result == is_ready(self, now)
+
+  now >= @deadline or @awaited().is_empty()
+}
+
+// Time is up, or everyone who's still here has given an order.
+pub spec fn is_ready(round: Round, now: MonotonicTime) -> Bool {
+  now >= round.deadline
+    or round.played.bell_plan is not none and every number in 0..round.rowers.size {
+      round.played.boats[number].plan is not none or round.departed.has(round.rowers[number].id)
+    }
+}
+
+pub spec fn is_same_turn(before: Round, after: Round) -> Bool {
+  after.played.turn == before.played.turn
+    and after.deadline == before.deadline
+    and after.turn_time == before.turn_time
+}
+
+pub spec fn is_next_turn(before: Round, after: Round, now: MonotonicTime) -> Bool {
+  after.played.turn == before.played.turn + 1
+    and after.deadline == now + before.turn_time
+    and after.turn_time == before.turn_time
+}
 
 pub fn Round.play_turn(edit self, edit mail: List<Letter>, now: MonotonicTime) {
   claim mail == old mail + @reports((old self).awaited(), now)
@@ -231,13 +262,19 @@ pub fn Round.leave(edit self, id: ClientId) {
 
 // Says who won, once the game is over.
 pub fn Round.ending(self) -> Text? {
+  claim (result is none)
+    == (@played.outcome() is none
+      and not @departed.has(@bell.id)
+      and any rower in @rowers { not @departed.has(rower.id) })
+
   if @departed.has(@bell.id) { return "The bell has left the game. The boats win!" }
   if @crew().is_empty() { return "The boats have all gone home. The bell wins!" }
   announce(try @played.outcome())
 }
 
 pub fn Round.recording(self) -> Recording {
-  require @ending() is not none  // It gives everything away.
+  proved require @ending() is not none  // It gives everything away.
+  require @ending() is not none
 
   Recording { played: @played, rowers: @rower_names() }
 }
