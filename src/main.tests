@@ -1,5 +1,6 @@
 // These tests run the real main on a simulated network and clock, so a wait takes no time and a
 // race can be repeated. Each connection is named after its player.
+import random
 import tasks
 import server/scenarios { checkpoint, close, send_sigterm, wait, write_bytes }
 import ./charts
@@ -193,6 +194,80 @@ test "each boat hears each toll once, at its own time, and dawn ends the game" w
       heard =
         night.0.lines().filter_map(line => line.strip_prefix("You hear a toll at ")?.cut(',').0)
       expect heard.join(" ") == due.map(at => "{at / 10}.{at % 10}").join(" ")
+    }
+  })
+}
+
+// What follows each `label`, up to the end of its line.
+fn after_each(text: Str, label: Str) -> List<Text> {
+  text.lines().filter_map(line => line.cut_text(label).1.map(rest => "{rest}"))
+}
+
+// Plays a game of random orders, some of them illegal, and returns all that each player was sent.
+fn play_at_random(players: [Str], seed: u32) -> List<Text> {
+  var rng = random.new(seed), seen = start_game(players)
+  while not seen[0].contains(" win") {
+    for number, player in players {
+      ways = rng.sample(Direction.all, 2).map(direction => "{direction.name}")
+      order = if number == 0 {
+        "{if rng.chance(0.5) { "toll" } else { "creep" }} {ways[0]}"
+      } else {
+        if rng.chance(0.1) { "hook {ways[0]}" } else { "row {ways.join(" ")}" }
+      }
+
+      reply = send(player, order)
+      seen[number] += reply
+      if reply.contains("\n! ") or reply.starts_with("! ") { seen[number] += send(player, "wait") }
+    }
+
+    seen[0] += receive(players[0])
+  }
+
+  for number, player in players { seen[number] += receive(player) }
+  seen
+}
+
+// The replay says what really happened, so each boat's night is checked against it.
+test "in a full room, each boat goes where it was told and is sent its own hearings" (seed: u32)
+    with scenarios {
+  set_time_limit(120s)
+  with_server(() => {
+    players = ["ann", "bob", "cat", "dan", "eve"]
+    seen = play_at_random(players, seed)
+    turns = seen[0].count("== Turn")
+    frames = List.filled_by(turns + 1, turn => {
+      frame = send("ann", "replay {turn}").split_text("== Replay").last()
+      "{frame else panic("a split has a part")}"
+    })
+
+    for number in 1..5 {
+      night = seen[number].cut_text("The replay begins.").0
+      expect not night.contains("@") and not night.contains("You toll")
+
+      screens = night.split_text("== Turn").list()
+      expect screens.size == turns + 1
+      var log = List<Text>()
+      for turn in 1..=turns {
+        place = square_name(square_after(frames[turn], "{number} {players[number]} at "))
+        promise = after_each(screens[turn - 1], "You will ")[0]
+        expect promise.split_in(ascii_set(" .")).get(2) == place
+
+        heard = after_each(frames[turn], "{players[number]} hears toll ").map(line => {
+          "{line["a at ".size..].replace(", after a newer one!", ".")}"
+        })
+
+        told = after_each(screens[turn], "You hear a toll at ")
+        expect told.sorted() == heard.sorted()
+        expect screens[turn].contains("You hear nothing.") == heard.is_empty()
+
+        // Beside the map are the latest seven, each with the square that it was heard on.
+        log.append(told.map(line => "{line.trim_suffix(".").replace(",", " at {place}")}"))
+        panel =
+          screens[turn].lines().filter(line => line.size > 44 and line[44..].contains(" from the "))
+        if turn < turns {
+          expect panel.map(line => line[44..].words().list().join(" ")) == log.last_items(7)
+        }
+      }
     }
   })
 }

@@ -77,3 +77,40 @@ test "a lone boat can start at any dock" {
   starts = List.filled_by(40, _ => random_start(chart, 1).boats[0].square)
   expect Set.of(starts) == Set.of(chart.docks)
 }
+
+const marsh = lake.from_chart("marsh", "\" ".repeat(21))
+
+// Plays five turns in the weed, in which one boat rows and hooks at the west end and the others lie
+// at F1. Returns all that this boat was sent, and how many tolls the others heard.
+fn marsh_night(boats: Int, own: Int, bell: Square, tolls_early: Bool) -> (Text, Int) {
+  now = Clock.monotonic()
+  var round = Round {
+    played: game.new(marsh, bell, List.filled_by(boats, boat => if boat == own { 0 } else { 5 })),
+    bell: player(0),
+    rowers: List.filled_by(boats, boat => player(boat + 1)),
+    turn_time: 90s,
+    deadline: now + 90s,
+  }
+
+  var mail = round.greetings(now)
+  for turn in 1..=5 {
+    order = if turn % 2 == 1 { Order { steps: [:e] } } else { Order { steps: [:w], acts: true } }
+    round.obey(edit mail, 0, :bell_order(Order { acts: tolls_early }), now)
+    round.obey(edit mail, own + 1, :boat_order(order), now)
+    round.obey(edit mail, own + 1, :look, now)
+    round.play_turn(edit mail, now)
+  }
+
+  told = mail.filter(letter => letter.to == own + 1).map(letter => letter.text).join("\n")
+  (told, round.played.water.arrivals.size)
+}
+
+test "a boat can't tell how near an unheard bell is, how often it tolls, or who else hears it" {
+  boats = each(1..=4)
+  own = each(0..boats)
+  (far, heard_far) = marsh_night(boats, own, 20, false)
+  (near, heard_near) = marsh_night(boats, own, 4, each(false, true))
+  expect heard_far == 0 and heard_near >= boats - 1
+  expect far.count("drops a hook") == 2 and far.count("You hear nothing.") == 5
+  expect far == near
+}
