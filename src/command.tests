@@ -16,6 +16,7 @@ test "a malformed line is refused" {
     "swim",
     "row",
     "toll up",
+    "replay last",
   )
   expect parse(line) fails Refusal { .. }
 }

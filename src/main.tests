@@ -138,6 +138,50 @@ test "orders are secret and can be changed, and the turn waits for the last one"
   })
 }
 
+test "an illegal order is explained to its sender alone, and isn't counted" with scenarios {
+  with_server(() => {
+    _ = start_game(["ann", "bob", "cat"])
+    expect send("ann", "creep n n") == "! That's too far. Only row takes two steps.\n"
+    expect send("bob", "hook n n") == "! That's too far. Only row takes two steps.\n"
+    for _ in 0..3 {
+      expect send("cat", "wait").ends_with(" Waiting for ann, bob.\n")
+      for (player, line) in [("bob", "hook"), ("ann", "wait")] { _ = send(player, line) }
+    }
+
+    _ = receive("bob")
+    _ = receive("cat")
+    expect send("bob", "hook") == "! You have no hooks left.\n"
+    expect receive("ann") == "" and receive("cat") == ""
+  })
+}
+
+test "look shows a player their own screen again, and nobody else" with scenarios {
+  with_server(() => {
+    players = ["ann", "bob", "cat"]
+    screens = start_game(players)
+    for number, player in players {
+      expect screens[number].contains(send(player, "look").cut_text("Turn 1 of 24").0)
+      expect players.all(other => receive(other) == "")
+    }
+
+    expect screens[1].contains("You are boat 1:") and screens[2].contains("You are boat 2:")
+  })
+}
+
+test "the bell is free again once its player leaves, or a game has begun" with scenarios {
+  with_server(() => {
+    gather("mere", ["ann", "bob", "cat"])
+    _ = send("ann", "bell")
+    expect send("bob", "boat").ends_with("! You haven't taken the bell.\n")
+    _ = send("ann", "leave")
+    expect send("bob", "who") == "ann leaves.\nHere: bob, cat.\n"
+    _ = send("cat", "bell")
+    expect send("bob", "start").contains("cat is the bell.")
+    expect send("bob", "who") == "Here: bob, cat.\n"
+    expect send("bob", each("bell", "boat")) == "! A game is under way.\n"
+  })
+}
+
 test "the bell can't hear the crew" with scenarios {
   with_server(() => {
     _ = start_game(["ann", "bob", "cat"])
@@ -349,6 +393,7 @@ fn play_short_game() {
   _ = start_game(["ann", "bob"])
   for turn in 1..=6 {
     expect send("bob", "replay") == "! There's no replay until a game has ended.\n"
+    expect send("bob", "stop") == "! There's no replay to stop.\n"
     _ = send("ann", "wait")
     expect send("bob", "hook").contains("The bell wins!") == (turn == 6)
   }

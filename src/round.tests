@@ -78,6 +78,35 @@ test "a lone boat can start at any dock" {
   expect Set.of(starts) == Set.of(chart.docks)
 }
 
+test "the bell is told where it will go, and whether it will toll" {
+  now = Clock.monotonic()
+  var round = Round {
+    played: game.new(creek, 12, [0]),
+    bell: player(0),
+    rowers: [player(1)],
+    turn_time: 90s,
+    deadline: now + 90s,
+  }
+
+  for (order, promise, is_forced) in [
+    (Order { steps: [:w] }, "creep to L1 and toll", true),
+    (Order { acts: true }, "stay at L1 and toll", false),
+    (Order { steps: [:w] }, "creep to K1", false),
+    (Order {}, "stay at K1", false),
+    (Order {}, "stay at K1 and toll", true),
+  ] {
+    var mail = List<Letter>()
+    expect round.prompt(0, now).ends_with("You will toll, whichever you choose.") == is_forced
+    expect round.obey(edit mail, 0, :bell_order(Order { steps: [:s] }), now) fails Refusal {
+      reason: "Land is in the way. You can't cut its corners either.",
+    }
+
+    round.obey(edit mail, 0, :bell_order(order), now)
+    expect mail == [Letter { to: 0, text: "You will {promise}. Waiting for p1." }]
+    round.play_turn(edit mail, now)
+  }
+}
+
 const marsh = lake.from_chart("marsh", "\" ".repeat(21))
 
 // Plays five turns in the weed, in which one boat rows and hooks at the west end and the others lie
