@@ -296,6 +296,10 @@ test "in a full room, each boat goes where it was told and is sent its own heari
         promise = after_each(screens[turn - 1], "You will ")[0]
         expect promise.split_in(ascii_set(" .")).get(2) == place
 
+        hooked = after_each(screens[turn], "{players[number]} drops a hook at ")
+        expect hooked.size == promise.count("drop a hook")
+        expect hooked.all(line => line.starts_with("{place}."))
+
         heard = after_each(frames[turn], "{players[number]} hears toll ").map(line => {
           "{line["a at ".size..].replace(", after a newer one!", ".")}"
         })
@@ -384,7 +388,7 @@ test "a game that nobody plays still reaches dawn" with scenarios {
   with_server(() => {
     _ = start_game(["ann", "bob"])
     for _ in 0..24 { wait(91s) }  // One long wait would skip some of the server's ticks.
-    expect receive("bob").contains("Dawn breaks")
+    expect receive("bob").contains("Dawn breaks, and the lake keeps its bell. The bell wins!")
   })
 }
 

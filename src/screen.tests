@@ -44,6 +44,15 @@ test "a boat sees the surface and its own hearings" {
     ].join("\n")
 }
 
+test "a hook is told by its rower's name, its square and its luck" {
+  (boat, bite, line) = each(
+    (0, Bite.nothing, "ann drops a hook at B1. Nothing but mud."),
+    (2, Bite.trembles, "cat drops a hook at B1. The line trembles: the bell is close."),
+    (3, Bite.caught, "dan drops a hook at B1. It bites on bronze!"),
+  )
+  expect describe_cast(Cast { turn: 1, boat, square: 1, bite }, rowers + ["cat", "dan"]) == line
+}
+
 test "the bell sees itself and its rings" {
   expect bell_news(after_turns(1), rowers).last() == "You toll at E1."
   expect bell_news(after_turns(2), rowers) == ["You keep silent."]
