@@ -76,6 +76,4 @@ pub proof fn hides_the_bell(a: Game, b: Game, boat: Int) {
   claim from_boat(a, boat) == from_boat(b, boat)
 
   water.hides_the_order(a.water, b.water, boat)
-  prove surface(a).hulls == surface(b).hulls
-  prove track(a, boat) == track(b, boat)
 }

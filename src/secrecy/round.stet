@@ -59,8 +59,6 @@ pub proof fn waits_agree(a: Round, b: Round, id: ClientId, count: Int) {
 pub proof fn timing_keeps_secrets(a: Round, b: Round, id: ClientId, now: MonotonicTime) {
   require look_alike(a, b, id)
   claim a.is_due(now) == b.is_due(now) and a.ending() == b.ending()
-
-  waits_agree(a, b, id, a.rowers.size)
 }
 
 // A round and its mail. A lemma can't edit them, so it calls these methods, which edit a copy.
@@ -109,7 +107,6 @@ proof fn reports_agree(a: Round, b: Round, id: ClientId, late: [Player], now: Mo
 
   screens_agree(a, b, id, true, now)
   screens_agree(a, b, id, false, now)
-  prove a.players() == b.players()
 }
 
 pub proof fn joined_mail_agrees(
