@@ -6,6 +6,10 @@
   times alone. It holds no loudness, which would give away the toll's age.
 - **Who wins?** The spec doesn't say. Here the boats win by hooking the bell, and the bell wins by
   lasting until dawn or until the hooks run out.
+- **Does rule 4 cover how long a reply takes?** Here it covers only the text. A turn in which the
+  bell tolls takes the server about 0.14 ms longer, so a boat that gives the last order and times the
+  reply with a program, on a very quiet network, could tell which turns had a toll. Hiding that would
+  mean holding back every turn's news for a fixed time.
 
 ## Rules that must always hold
 1. My boat never hears the same toll twice.
@@ -29,6 +33,7 @@ The `rules` command gives the game's numbers. Besides those:
   it hears the toll on beat 0. Sound never fades.
 - If quickest paths tie, the direction heard is the first of n, e, s, w, ne, se, sw and nw. A toll
   right under a boat comes from the first of those that has water, as one from further off could.
+- Anyone who gives an order is told whose orders the turn is still waiting for.
 - An order can be replaced until the turn is played. A player who gives none in time stays put, and
   a bell that's due tolls anyway.
 - A bell that leaves or loses its connection forfeits. A boat that does so stays on the chart and

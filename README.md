@@ -50,26 +50,64 @@ There are no accounts, nothing is saved and the connection isn't encrypted, so a
 the port and knows a room's name can join it between games.
 
 ## What's proved
-These hold for the game's own record of tolls, hearings and moves:
+The proofs cover a room, from a command that has been parsed to the letters that it addresses to its
+players. They say nothing of a call that panics. The rules' numbers are those in NOTES.md.
+
+**Sound (rules 1 to 3)**
 - Each toll reaches a boat at most once.
 - It never does so sooner than the quickest water path allows, and no later either: a boat hears it
   on the beat that it gets to the boat's square, or on beat 0 if the boat has just rowed inside its
-  ring. What counts as a step, and how long sound takes over one, are only tested.
-- A toll starts where the bell is, and nothing that happens later alters it.
-- A boat's hearings hold no toll, and are sorted by time and direction alone. The view that its
-  screen is drawn from depends only on those, on the boats and hooks, and on the chart and the turn.
-- The bell tolls at least every third turn.
-- The boats hook the bell exactly when one of them hooks within a square of it, after both have moved.
-- In a turn the bell moves at most one square and a boat two, and neither ends on land.
+  ring. A step takes sound 3 beats, or 4 diagonally, and four times as long if one end is in weed or
+  seven times if both are. No step touches land, even at a corner.
+- It comes from the side that its quickest path does, and never from land, even right under a boat.
+- A toll starts where the bell is, and no later order or turn alters it.
+
+These are about the game's record. That a boat is then told of each hearing, once, is only tested.
+
+**Secrets (rule 4)**
+- Take two games in which the boats move alike, their hooks have the same luck, and one boat hears
+  tolls at the same times and from the same sides. Until either game ends, that boat's player is sent
+  the same text in both, including refusals. It makes no difference where the bell is, when it tolls,
+  which toll gave which hearing, what the other boats hear or what orders the others have given.
+- That's proved of the opening screen, and of each command, departure and turn after it, for any
+  number of boats. It supposes that the players say the same things, and give their orders and leave
+  at the same moments, since a boat is told whom the turn is waiting for.
+- A replay is only made of a game that has ended.
+
+This stops at the room's letters. Delivering each to the right connection, and a refusal only to its
+sender, is only tested. How long a reply takes is neither proved nor tested, and does give something
+away (see NOTES.md).
+
+**Play (rules 5 and 6)**
+- The bell starts on water, at least five squares from every boat. The boats share six hooks evenly,
+  rounded up.
+- The bell tolls on turn 1, whenever it chooses to and after two silent turns, and at no other time.
+- The game takes an order exactly when it's legal, and everyone ends the turn where their latest
+  order leads. The bell takes at most one step, and a boat two, or one if it hooks. None crosses land.
+- A hook costs its boat one hook. It catches the bell exactly when it's within a square of it, after
+  both have moved, and otherwise trembles exactly when it's within three.
+- The boats win on a catch. Without one, play stops when the hooks run out, after turn 24 or when a
+  side has left.
+
+That a player's order is given to their own piece, and that the right winner is announced, are only
+tested.
+
+**Time (rule 7)**
+- Whenever a room is asked to advance a game that isn't over, it plays the turn exactly if time is up
+  or everyone who's still there has given an order. No command or departure puts off the deadline.
+
+That the server asks it on time is only tested.
 
 ## What's only tested
-- The direction that a hearing comes from, a hook's tremble, and that a move doesn't cross land.
-- Turning that record into text and sending it to the right player, including that a boat is told
-  of each hearing once and can't tell two tolls apart by its messages.
-- Commands, rooms, the turn's timer, the replay, and players who act at once, leave, flood the room
-  or stop reading. test/run.stet plays a hundred full games at once on the built server.
+Besides those above:
+- The three charts, the drawing of lots, the maps and wording that players see, and the replay.
+- Parsing commands, joining and leaving rooms, and keeping the crew's talk from the bell.
+- Players who act at once, drop their connection, flood the room or stop reading. test/run.stet plays
+  a hundred full games at once on the built server.
 
-That a replay is only made of a finished game is checked at run time.
+## What's checked at run time
+Some indexes and lookups, such as that a player is in their room's game, and that a lake has a dock
+for each boat and a place for the bell. If one fails, the change is dropped and nothing of it is sent.
 
 ## The code
 | In src/ | |
@@ -79,4 +117,5 @@ That a replay is only made of a finished game is checked at run time.
 | game | orders, turns, hooks and who wins |
 | view, screen, picture, replay | what each side may know, and how it's drawn |
 | round, playback, room | a game, a replay and a room with their players |
+| secrecy/ | the proofs that a round and a room tell a boat nothing hidden |
 | command, talk, state, main | the protocol, a connection, what connections share, and startup |
