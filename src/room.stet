@@ -106,6 +106,10 @@ fn choose_lake(wanted: Text?) -> Lake {
 }
 
 fn Room.start(edit self, edit mail: List<Letter>, chart: Lake, now: MonotonicTime) {
+  claim if succeeds {
+    @phase is :playing(current) and mail == old mail + current.greetings(now)
+  }
+
   @refuse_during_game()
   if @players.size < 2 { fail refusal("A game takes a bell and at least one boat.") }
   var rowers = copy @players

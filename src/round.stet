@@ -46,7 +46,7 @@ pub fn begin(
   round
 }
 
-fn Round.greetings(self, now: MonotonicTime) -> List<Letter> {
+pub fn Round.greetings(self, now: MonotonicTime) -> List<Letter> {
   @players().map(player => Letter { to: player.id, text: @greeting(player.id, now) })
 }
 

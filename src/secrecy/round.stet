@@ -39,7 +39,7 @@ pub proof fn screens_agree(a: Round, b: Round, id: ClientId, was_late: Bool, now
   }
 }
 
-// `begin` sends these greetings, and nothing else.
+// Starting a game sends these greetings, and nothing else.
 pub proof fn start_keeps_secrets(a: Round, b: Round, id: ClientId, now: MonotonicTime) {
   require look_alike(a, b, id)
   claim if a.greetings(now) returns x and b.greetings(now) returns y { read_alike(x, y, id) }
