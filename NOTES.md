@@ -7,9 +7,9 @@
 - **Who wins?** The spec doesn't say. Here the boats win by hooking the bell, and the bell wins by
   lasting until dawn or until the hooks run out.
 - **Does rule 4 cover how long a reply takes?** Here it covers only the text. A turn in which the
-  bell tolls takes the server about 0.14 ms longer, so a boat that gives the last order and times the
-  reply with a program, on a very quiet network, could tell which turns had a toll. Hiding that would
-  mean holding back every turn's news for a fixed time.
+  bell tolls takes the server about 0.14 ms longer, so a boat that gives the last order and times
+  the reply with a program, on a very quiet network, could tell which turns had a toll. Hiding that
+  would mean holding back every turn's news for a fixed time.
 
 ## Rules that must always hold
 1. My boat never hears the same toll twice.
@@ -27,8 +27,10 @@ The `rules` command gives the game's numbers. Besides those:
 - Boats start at random docks, and the bell on a random square at least five from every boat.
 - The boats share six hooks evenly, rounded up, so one to four boats have 6, 3, 2 or 2 each. A boat
   with none left still rows and listens. A catch with the last hook or on the last turn counts.
-- A hook's reach is counted in king's moves, whatever lies between. Everyone sees each hook's result.
-- Weed slows only sound. Boats may share a square, and nothing passes diagonally by a corner of land.
+- A hook's reach is counted in king's moves, whatever lies between. Everyone sees each hook's
+  result.
+- Weed slows only sound. Boats may share a square, and nothing passes diagonally by a corner of
+  land.
 - A boat listens on the square where it ends its move. If that's inside a ring that it hasn't heard,
   it hears the toll on beat 0. Sound never fades.
 - If quickest paths tie, the direction heard is the first of n, e, s, w, ne, se, sw and nw. A toll
@@ -37,7 +39,8 @@ The `rules` command gives the game's numbers. Besides those:
 - An order can be replaced until the turn is played. A player who gives none in time stays put, and
   a bell that's due tolls anyway.
 - A bell that leaves or loses its connection forfeits. A boat that does so stays on the chart and
-  loses its hooks, and the bell wins when all have gone. Nobody can rejoin or watch a game under way.
+  loses its hooks, and the bell wins when all have gone. Nobody can rejoin or watch a game under
+  way.
 - Anyone in a room can start a game, which ends the last one's replay. The bell has to be taken
   afresh for each game. The replay shows a frame about every two seconds.
 - Commands and names ignore case. Names are 1 to 16 letters or digits, and a line is at most 400

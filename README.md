@@ -66,9 +66,10 @@ These are about the game's record. That a boat is then told of each hearing, onc
 
 **Secrets (rule 4)**
 - Take two games in which the boats move alike, their hooks have the same luck, and one boat hears
-  tolls at the same times and from the same sides. Until either game ends, that boat's player is sent
-  the same text in both, including refusals. It makes no difference where the bell is, when it tolls,
-  which toll gave which hearing, what the other boats hear or what orders the others have given.
+  tolls at the same times and from the same sides. Until either game ends, that boat's player is
+  sent the same text in both, including refusals. It makes no difference where the bell is, when it
+  tolls, which toll gave which hearing, what the other boats hear or what orders the others have
+  given.
 - That's proved of the opening screen, and of each command, departure and turn after it, for any
   number of boats. It supposes that the players say the same things, and give their orders and leave
   at the same moments, since a boat is told whom the turn is waiting for.
@@ -83,7 +84,8 @@ away (see NOTES.md).
   rounded up.
 - The bell tolls on turn 1, whenever it chooses to and after two silent turns, and at no other time.
 - The game takes an order exactly when it's legal, and everyone ends the turn where their latest
-  order leads. The bell takes at most one step, and a boat two, or one if it hooks. None crosses land.
+  order leads. The bell takes at most one step, and a boat two, or one if it hooks. None crosses
+  land.
 - A hook costs its boat one hook. It catches the bell exactly when it's within a square of it, after
   both have moved, and otherwise trembles exactly when it's within three.
 - The boats win on a catch. Without one, play stops when the hooks run out, after turn 24 or when a
@@ -93,8 +95,9 @@ That a player's order is given to their own piece, and that the right winner is 
 tested.
 
 **Time (rule 7)**
-- Whenever a room is asked to advance a game that isn't over, it plays the turn exactly if time is up
-  or everyone who's still there has given an order. No command or departure puts off the deadline.
+- Whenever a room is asked to advance a game that isn't over, it plays the turn exactly if time is
+  up or everyone who's still there has given an order. No command or departure puts off the
+  deadline.
 
 That the server asks it on time is only tested.
 
@@ -102,12 +105,13 @@ That the server asks it on time is only tested.
 Besides those above:
 - The three charts, the drawing of lots, the maps and wording that players see, and the replay.
 - Parsing commands, joining and leaving rooms, and keeping the crew's talk from the bell.
-- Players who act at once, drop their connection, flood the room or stop reading. test/run.stet plays
-  a hundred full games at once on the built server.
+- Players who act at once, drop their connection, flood the room or stop reading. test/run.stet
+  plays a hundred full games at once on the built server.
 
 ## What's checked at run time
 Some indexes and lookups, such as that a player is in their room's game, and that a lake has a dock
-for each boat and a place for the bell. If one fails, the change is dropped and nothing of it is sent.
+for each boat and a place for the bell. If one fails, the change is dropped and nothing of it is
+sent.
 
 ## The code
 | In src/ | |
