@@ -166,12 +166,27 @@ pub fn command_keeps_secrets(
   proved require first == second or sender != id and is_order(first) and is_order(second)
   claim result
 
+  // Taking the game's own commands apart from the room's keeps each search short.
   if first is :in_game(one) and second is :in_game(other) {
     proof play_keeps_secrets(a, b, id, sender, one, other, now)
+    x = a.after_command(sender, :in_game(one), now)
+    y = b.after_command(sender, :in_game(other), now)
+    prove a.after_play(sender, one, now) returns _ and identical(x, a.after_play(sender, one, now))
+    prove b.after_play(sender, other, now) returns _
+      and identical(y, b.after_play(sender, other, now))
+    return proof_only(answer_alike(x, y, id, sender))
   }
 
+  // During a game, the room obeys only `who` and `say`, and neither looks at the game.
+  prove first == second and first is not :in_game(_)
   x = a.after_command(sender, first, now)
-  y = b.after_command(sender, second, now)
+  y = b.after_command(sender, first, now)
+  prove (x is :obeyed(_)) == (first is :who | :say(_))
+  prove (y is :obeyed(_)) == (first is :who | :say(_))
+  prove if x is :obeyed(next) { identical(next.room, a.room) }
+  prove if y is :obeyed(next) { identical(next.room, b.room) }
+  prove if x is :refused(one) and y is :refused(other) { one == other }
+  prove if x is :obeyed(one) and y is :obeyed(other) { round.read_alike(one.mail, other.mail, id) }
   proof_only(answer_alike(x, y, id, sender))
 }
 
