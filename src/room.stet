@@ -106,6 +106,7 @@ fn choose_lake(wanted: Text?) -> Lake {
 }
 
 fn Room.start(edit self, edit mail: List<Letter>, chart: Lake, now: MonotonicTime) {
+  claim if old @phase is :playing(_) { fails Refusal { reason: "A game is under way." } }
   claim if succeeds {
     @phase is :playing(current) and mail == old mail + current.greetings(now)
   }
