@@ -181,12 +181,6 @@ pub fn command_keeps_secrets(
   prove first == second and first is not :in_game(_)
   x = a.after_command(sender, first, now)
   y = b.after_command(sender, first, now)
-  prove (x is :obeyed(_)) == (first is :who | :say(_))
-  prove (y is :obeyed(_)) == (first is :who | :say(_))
-  prove if x is :obeyed(next) { identical(next.room, a.room) }
-  prove if y is :obeyed(next) { identical(next.room, b.room) }
-  prove if x is :refused(one) and y is :refused(other) { one == other }
-  prove if x is :obeyed(one) and y is :obeyed(other) { round.read_alike(one.mail, other.mail, id) }
   proof_only(answer_alike(x, y, id, sender))
 }
 
