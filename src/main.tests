@@ -71,6 +71,16 @@ test "a mistake is explained, and the connection carries on" with scenarios {
   })
 }
 
+test "a boat hears of the turn while it's partway through a line that's too long" with scenarios {
+  with_server(() => {
+    _ = start_game(["ann", "bob"])
+    _ = send("bob", "wait")
+    _ = write_bytes("bob", "say {"x".repeat(500)}", 200ms)
+    _ = send("ann", "wait")
+    expect receive("bob").contains("== Turn 1 ==")
+  })
+}
+
 test "a name is free again however its player goes" with scenarios {
   with_server(() => {
     gather("mere", ["ann", "bob"])
