@@ -81,6 +81,42 @@ test "a boat hears of the turn while it's partway through a line that's too long
   })
 }
 
+type PieceSize = Int where 1 <= it <= 900
+
+table Ending | characters: Str {
+  unfinished | ""
+  lf         | "\n"
+  crlf       | "\r\n"
+}
+
+test "however a player's lines are split, news reaches them, and each line gets one answer" (
+  pieces: List<(PieceSize, Ending)>,
+) with scenarios {
+  with_server(() => {
+    gather("mere", ["ann", "bob"])
+    var typed = "", seen = ""
+    for number, (size, ending) in pieces {
+      piece = "x".repeat(size) + ending.characters
+      typed += piece
+      seen += write_bytes("bob", piece, 200ms).bytes().utf8_lossy()
+      _ = send("ann", "say {number}")
+      seen += receive("bob")
+      expect seen.contains("<ann> {number}\n")
+    }
+
+    seen += send("bob", "x")
+    answers = "{typed}x".lines().map(line => {
+      if line.size > 400 {
+        "A line can't be over 400 bytes."
+      } else {
+        "That isn't a command. Type help for the list."
+      }
+    })
+
+    expect after_each(seen, "! ").join("\n") == answers.join("\n")
+  })
+}
+
 test "a name is free again however its player goes" with scenarios {
   with_server(() => {
     gather("mere", ["ann", "bob"])
