@@ -37,13 +37,14 @@ pub fn handle_connection(edit connection: listener.Connection) {
   session = Session { id: shared_state.change(Shared, (state, _) => state.connect()) }
   tell(session.id, greeting)
   var allowance = Bucket.full(pace, Clock.monotonic())
+  var is_skipping = false  // whether the line that's arriving has been refused as too long
   loop {
     outbox = shared_state.change(Shared, (state, _) => state.take_outbox(session.id))
     connection.send(outbox.text)
     if outbox.is_last { return }
 
     connection.mark_idle()
-    line = next_line(edit connection, session.id) else continue
+    line = next_line(edit connection, session.id, edit is_skipping) else continue
     keep_pace(edit connection, edit allowance)
     next = obey(session.id, line) catch Refusal(refused) {
       tell(session.id, "! {refused.reason}")
@@ -55,18 +56,29 @@ pub fn handle_connection(edit connection: listener.Connection) {
 }
 
 // Returns none if there's something to send first, or if the line was blank or too long.
-fn next_line(edit connection: listener.Connection, id: ClientId) -> List<u8>? {
+fn next_line(
+  edit connection: listener.Connection,
+  id: ClientId,
+  edit is_skipping: Bool,
+) -> List<u8>? {
   line = connection.read_line_or(
     max_line_size,
     output_added.derive(id),
     () => shared_state.read(Shared, state => state.has_output(id)),
   ) catch :too_long {
-    connection.skip_line()
-    tell(id, "! A line can't be over {max_line_size} bytes.")
+    // It's skipped a piece at a time, since nothing could be sent while we waited for its end.
+    connection.skip(max_line_size)
+    if not is_skipping { tell(id, "! A line can't be over {max_line_size} bytes.") }
+    is_skipping = true
     return none
   }
 
-  if (try line).trim().is_empty() { none } else { line }
+  if (try line).trim().is_empty() or is_skipping {
+    is_skipping = false
+    return none
+  }
+
+  line
 }
 
 fn keep_pace(edit connection: listener.Connection, edit allowance: Bucket) {
