@@ -500,6 +500,18 @@ test "a flood of talk is slowed, and none of it is lost" with scenarios {
   })
 }
 
+test "a flood of blank lines, or of lines that are too long, is slowed too" with scenarios {
+  with_server(() => {
+    gather("mere", ["ann", "bob"])
+    flood = each("\n".repeat(100), "{"x".repeat(401)}\n".repeat(50), "x".repeat(40_000))
+    _ = send("ann", "{flood}\nsay done")
+    wait(10s)
+    expect receive("bob") == ""
+    wait(5s)
+    expect receive("bob") == "<ann> done\n"
+  })
+}
+
 test "a player who stops reading is dropped, and holds nobody up" with scenarios {
   with_server(() => {
     _ = start_game(["ann", "bob", "cat"])
