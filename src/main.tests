@@ -512,6 +512,41 @@ test "a flood of blank lines, or of lines that are too long, is slowed too" with
   })
 }
 
+type LineKind = blank | spaces(PieceSize) | talk | nonsense(PieceSize) | control
+type RunLength = Int where 1 <= it <= 60
+type Flood = List<(LineKind, RunLength)> where it.size <= 4
+
+test "whatever a player sends, it's read at five lines a second after the first 40" (flood: Flood)
+    with scenarios {
+  with_server(() => {
+    var typed = "", lines = 1  // The last is `help`.
+    for (kind, count) in flood {
+      line = match kind {
+        :blank => ""
+        :spaces(size) => " ".repeat(size)
+        :talk => "say hi"
+        :nonsense(size) => "x".repeat(size)
+        :control => "\u{7}"
+      }
+
+      typed += "{line}\n".repeat(count)
+      lines += count * max(line.size.ceil_div(400), 1)
+    }
+
+    start = Clock.monotonic()
+    _ = scenarios.write_bytes_until(
+      "ann",
+      "{typed}help\n",
+      200s,
+      reply => reply.bytes().contains("leave, quit"),
+    )
+
+    // A write returns 100 ms after its reply, and one more line would take 200 ms.
+    due = 200ms * max(lines - 40, 0)
+    expect due <= Clock.monotonic() - start < due + 200ms
+  })
+}
+
 test "a player who stops reading is dropped, and holds nobody up" with scenarios {
   with_server(() => {
     _ = start_game(["ann", "bob", "cat"])
