@@ -45,5 +45,6 @@ The `rules` command gives the game's numbers. Besides those:
   afresh for each game. The replay shows a frame about every two seconds.
 - Commands and names ignore case. Names are 1 to 16 letters or digits, and a line is at most 400
   bytes, with no control characters. A bad line is refused, and the connection stays open.
-- After a burst of 40, a player's lines are read at five a second. A player is disconnected after an
-  hour's silence, or once 64 KB of output is waiting for them.
+- After a burst of 40, a player's lines are read at five a second. A blank line counts, and so does
+  each 400 bytes of one that's too long.
+- A player is disconnected after an hour's silence, or once 64 KB of output is waiting for them.

@@ -104,6 +104,7 @@ test "however a player's lines are split, news reaches them, and each line gets 
       expect seen.contains("<ann> {number}\n")
     }
 
+    wait(1s * pieces.size)  // Long lines may have used up his burst.
     seen += send("bob", "x")
     answers = "{typed}x".lines().map(line => {
       if line.size > 400 {
@@ -519,7 +520,8 @@ type Flood = List<(LineKind, RunLength)> where it.size <= 4
 test "whatever a player sends, it's read at five lines a second after the first 40" (flood: Flood)
     with scenarios {
   with_server(() => {
-    var typed = "", lines = 1  // The last is `help`.
+    start = Clock.monotonic()
+    var lines = 0
     for (kind, count) in flood {
       line = match kind {
         :blank => ""
@@ -529,21 +531,16 @@ test "whatever a player sends, it's read at five lines a second after the first 
         :control => "\u{7}"
       }
 
-      typed += "{line}\n".repeat(count)
-      lines += count * max(line.size.ceil_div(400), 1)
+      lines += count * max(line.size.ceil_div(400), 1) + 1  // The last is `help`.
+      due = max(200ms * (lines - 40), Clock.monotonic() - start)
+
+      // Each run is sent by itself, since a scene gives up on a write that's held up for 30 s.
+      typed = "{line}\n".repeat(count) + "help\n"
+      _ = scenarios.write_bytes_until("ann", typed, 60s, reply => reply.bytes().contains("quit"))
+
+      // A write returns 100 ms after its reply, and one more line would take 200 ms.
+      expect due <= Clock.monotonic() - start < due + 200ms
     }
-
-    start = Clock.monotonic()
-    _ = scenarios.write_bytes_until(
-      "ann",
-      "{typed}help\n",
-      200s,
-      reply => reply.bytes().contains("leave, quit"),
-    )
-
-    // A write returns 100 ms after its reply, and one more line would take 200 ms.
-    due = 200ms * max(lines - 40, 0)
-    expect due <= Clock.monotonic() - start < due + 200ms
   })
 }
 

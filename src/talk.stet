@@ -4,13 +4,14 @@ import rate_limit { Bucket, BucketLimit }
 import shared_state
 import tasks
 import server/listener
-import ./command { Refusal }
+import ./command { Refusal, refusal }
 import ./room { ClientId }
 import ./state { Shared, output_added }
 
 const max_line_size = 400
 
-// Without this, a player could win by flooding the room until a rival fell behind and was dropped.
+// Without this, a player could keep the server busy, or win by flooding the room until a rival fell
+// behind and was dropped.
 const pace = BucketLimit { n: 5, per: 1s, burst: 40 }
 
 const greeting = """
@@ -44,9 +45,12 @@ pub fn handle_connection(edit connection: listener.Connection) {
     if outbox.is_last { return }
 
     connection.mark_idle()
-    line = next_line(edit connection, session.id, edit is_skipping) else continue
+    input = next_input(edit connection, session.id) else continue
     keep_pace(edit connection, edit allowance)
-    next = obey(session.id, line) catch Refusal(refused) {
+    was_skipping = replace(edit is_skipping, input is :too_long)
+    if was_skipping { continue }
+
+    next = obey(session.id, input) catch Refusal(refused) {
       tell(session.id, "! {refused.reason}")
       continue
     }
@@ -55,30 +59,22 @@ pub fn handle_connection(edit connection: listener.Connection) {
   }
 }
 
-// Returns none if there's something to send first, or if the line was blank or too long.
-fn next_line(
-  edit connection: listener.Connection,
-  id: ClientId,
-  edit is_skipping: Bool,
-) -> List<u8>? {
+// A line that's too long comes as one or more of `too_long`, and then a `line` that holds its end.
+// Skipping it in one go would hold back the client's news, and escape the pace.
+type Input = line(List<u8>) | too_long
+
+// Returns none if there's something to send first.
+fn next_input(edit connection: listener.Connection, id: ClientId) -> Input? {
   line = connection.read_line_or(
     max_line_size,
     output_added.derive(id),
     () => shared_state.read(Shared, state => state.has_output(id)),
   ) catch :too_long {
-    // It's skipped a piece at a time, since nothing could be sent while we waited for its end.
     connection.skip(max_line_size)
-    if not is_skipping { tell(id, "! A line can't be over {max_line_size} bytes.") }
-    is_skipping = true
-    return none
+    return :too_long
   }
 
-  if (try line).trim().is_empty() or is_skipping {
-    is_skipping = false
-    return none
-  }
-
-  line
+  :line(try line)
 }
 
 fn keep_pace(edit connection: listener.Connection, edit allowance: Bucket) {
@@ -90,7 +86,9 @@ fn keep_pace(edit connection: listener.Connection, edit allowance: Bucket) {
 
 type Next = carry_on | hang_up
 
-fn obey(id: ClientId, line: [u8]) -> Next {
+fn obey(id: ClientId, input: Input) -> Next {
+  :line(line) = input else fail refusal("A line can't be over {max_line_size} bytes.")
+  if line.trim().is_empty() { return :carry_on }
   match command.parse(line) {
     :join(room, name) =>
       shared_state.change(Shared, (state, tx) => state.join(edit tx, id, room, name))
