@@ -39,6 +39,11 @@ pub type Bite = caught | trembles | nothing
 // A hook that was dropped.
 pub data Cast { turn: Turn, boat: Int, square: Square, bite: Bite }
 
+// The proofs of secrecy let a boat know the whole of a cast, so it must hold nothing more.
+claim every a: Cast, b: Cast {
+  (a == b) == (a.turn == b.turn and a.boat == b.boat and a.square == b.square and a.bite == b.bite)
+}
+
 // Where everyone was at the end of a turn.
 pub data Scene { bell: Square, boats: List<Square> }
 

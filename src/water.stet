@@ -11,6 +11,9 @@ pub data Toll { origin: Square, struck_at: Beat, delays: Frozen<Delays> }
 // All that a boat is told of a toll.
 pub data Hearing { at: Beat, from: Direction }
 
+// The proofs of secrecy let a boat know the whole of a hearing, so it must hold nothing more.
+claim every a: Hearing, b: Hearing { (a == b) == (a.at == b.at and a.from == b.from) }
+
 fn Hearing.sort_key(self) -> (Int, Int) { (@at, Int(@from)) }
 
 // The truth behind a hearing, which only the replay shows.
