@@ -158,6 +158,11 @@ pub fn Room.advance(edit self, edit mail: List<Letter>, now: MonotonicTime) {
     round.is_next_turn(before, after, now) == round.is_ready(before, now)
   }
 
+  // That goes for a game's last turn too.
+  claim if old @phase is :playing(before) and before.ending() is none {
+    @phase is :playing(_) or round.is_ready(before, now)
+  }
+
   // While the game goes on, the room adds nothing to what its round does and sends.
   claim if old @phase is :playing(before) and @phase is :playing(after) {
     was = round.Sent { round: before, mail: old mail }
