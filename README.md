@@ -50,8 +50,9 @@ There are no accounts, nothing is saved and the connection isn't encrypted, so a
 the port and knows a room's name can join it between games.
 
 ## What's proved
-The proofs cover a room, from a command that has been parsed to the letters that it addresses to its
-players. They say nothing of a call that panics. The rules' numbers are those in NOTES.md.
+The proofs of sound and play are about the game's own record. That a player's order reaches their
+own piece, and that what they're told matches the record, are only tested. No proof says anything of
+a call that panics. The rules' numbers are those in NOTES.md.
 
 **Sound (rules 1 to 3)**
 - Each toll reaches a boat at most once.
@@ -61,8 +62,6 @@ players. They say nothing of a call that panics. The rules' numbers are those in
   seven times if both are. No step touches land, even at a corner.
 - It comes from the side that its quickest path does, and never from land, even right under a boat.
 - A toll starts where the bell is, and no later order or turn alters it.
-
-These are about the game's record. That a boat is then told of each hearing, once, is only tested.
 
 **Secrets (rule 4)**
 - Take two games in which the boats move alike, their hooks have the same luck, and one boat hears
@@ -76,8 +75,8 @@ These are about the game's record. That a boat is then told of each hearing, onc
 - A replay is only made of a game that has ended.
 
 This stops at the room's letters. Delivering each to the right connection, and a refusal only to its
-sender, is only tested. How long a reply takes is neither proved nor tested, and does give something
-away (see NOTES.md).
+sender, is only tested. A boat can still learn something from how long a reply takes, from a turn
+that the bell lets run out, and by reasoning from a hearing's beat and side (see NOTES.md).
 
 **Play (rules 5 and 6)**
 - The bell starts on water, at least five squares from every boat. The boats share six hooks evenly,
@@ -91,21 +90,21 @@ away (see NOTES.md).
 - The boats win on a catch. Without one, play stops when the hooks run out, after turn 24 or when a
   side has left.
 
-That a player's order is given to their own piece, and that the right winner is announced, are only
-tested.
+That the right winner is announced is only tested.
 
 **Time (rule 7)**
 - Whenever a room is asked to advance a game that isn't over, it plays the turn exactly if time is
   up or everyone who's still there has given an order. No command or departure puts off the
   deadline.
 
-That the server asks it on time is only tested.
+That it's asked when the last order comes in, and when time is up, is only tested.
 
 ## What's only tested
 Besides those above:
 - The three charts, the drawing of lots, the maps and wording that players see, and the replay.
-- Parsing commands, joining and leaving rooms, and keeping the crew's talk from the bell.
-- Players who act at once, drop their connection, flood the room or stop reading. test/run.stet
+- Reading and parsing commands, and joining and leaving rooms.
+- Keeping the boats' orders and the crew's talk from the bell.
+- Players who act at once, drop their connection, flood the server or stop reading. test/run.stet
   plays a hundred full games at once on the built server.
 
 ## What's checked at run time
