@@ -8,8 +8,23 @@
   lasting until dawn or until the hooks run out.
 - **Does rule 4 cover how long a reply takes?** Here it covers only the text. A turn in which the
   bell tolls takes the server about 0.14 ms longer, so a boat that gives the last order and times
-  the reply with a program, on a very quiet network, could tell which turns had a toll. Hiding that
-  would mean holding back every turn's news for a fixed time.
+  the reply with a program can tell which turns had a toll. On the server's own machine, it was
+  right in 99.5% of 440 turns. Holding back every turn's news for a fixed time would hide that from
+  the reply, though a second connection might still notice that the server was busy.
+- **May a boat work out a toll's age from one hearing?** Here it may. Every toll is struck on beat
+  0, so for a boat that lies still, the beat and the side sometimes fit only one distance. That's so
+  for 4 to 5% of the pairs of squares on each lake. On a third of the squares, it's so for a toll
+  right under the boat: at D2 on stillwater, nothing else comes from the north on beat 0. Telling a
+  boat only the turn of a hearing, or striking tolls on a random beat, would blur it.
+- **May a boat know that the bell gave no order?** Here it may. It's told whom the turn is waiting
+  for, so if the bell lets time run out, it knows that the bell stayed put. Hiding that would mean
+  that every turn takes its full time.
+- **Should a player in a game be disconnected for an hour's silence?** Here they are, and the time
+  spent waiting for the game counts. A bell that has waited 59 and a half minutes is cut off 30
+  seconds into turn 1, and forfeits. The hour could start afresh with each game or turn.
+- **Should a room be private, or have a host?** Here anyone who knows its name can join between
+  games, take the name of a player who has left, take the bell and keep it, or start a game, which
+  ends everyone's replay. Nobody can be put out, so the others' only cure is another room.
 
 ## Rules that must always hold
 1. My boat never hears the same toll twice.
@@ -46,5 +61,6 @@ The `rules` command gives the game's numbers. Besides those:
 - Commands and names ignore case. Names are 1 to 16 letters or digits, and a line is at most 400
   bytes, with no control characters. A bad line is refused, and the connection stays open.
 - After a burst of 40, a player's lines are read at five a second. A blank line counts, and so does
-  each 400 bytes of one that's too long.
+  each 400 bytes of one that's too long. If they hang up with lines still unread, the room may not
+  see them go for another two turns.
 - A player is disconnected after an hour's silence, or once 64 KB of output is waiting for them.
