@@ -1,44 +1,29 @@
 # Notes
 
 ## Open questions
-- **What does a hearing hold?** The spec says only that it doesn't reveal its toll. Here it holds
-  the time and the direction that the sound last came from, since a lone boat could do nothing with
-  times alone. It holds no loudness, which would give away the toll's age.
-- **Who wins?** The spec doesn't say. Here the boats win by hooking the bell, and the bell wins by
-  lasting until dawn or until the hooks run out.
-- **Does rule 4 cover how long a reply takes?** Here it covers only the text. A turn in which the
-  bell tolls takes the server about 0.14 ms longer, so a boat that gives the last order and times
-  the reply with a program can tell which turns had a toll. On the server's own machine, it was
-  right in 99.5% of 440 turns. Holding back every turn's news for a fixed time would hide that from
-  the reply, though a second connection might still notice that the server was busy.
-- **May a boat work out a toll's age from one hearing?** Here it may. Every toll is struck on beat
-  0, so for a boat that lies still, the beat and the side sometimes fit only one distance. That's so
-  for 4 to 5% of the pairs of squares on each lake. On a third of the squares, it's so for a toll
-  right under the boat: at D2 on stillwater, nothing else comes from the north on beat 0. Telling a
-  boat only the turn of a hearing, or striking tolls on a random beat, would blur it.
-- **May a boat know that the bell gave no order?** Here it may. It's told whom the turn is waiting
-  for, so if the bell lets time run out, it knows that the bell stayed put. Hiding that would mean
-  that every turn takes its full time.
-- **Should a player in a game be disconnected for an hour's silence?** Here they are, and the time
-  spent waiting for the game counts. A bell that has waited 59 and a half minutes is cut off 30
-  seconds into turn 1, and forfeits. The hour could start afresh with each game or turn.
-- **Should a room be private, or have a host?** Here anyone who knows its name can join between
-  games, take the name of a player who has left, take the bell and keep it, or start a game, which
-  ends everyone's replay. Nobody can be put out, so the others' only cure is another room.
+None.
 
 ## Rules that must always hold
 1. My boat never hears the same toll twice.
 2. I never hear a toll sooner than the quickest water path allows, and I do hear it once it's here.
 3. Moving the bell never alters a sound that's already on its way.
 4. Nothing that I'm told as a boat says which toll I heard, or what another boat heard. Only my
-   hearings and the hooks tell me where the bell is, until the game is over.
+   hearings and the hooks tell me where the bell is, until the game is over. This covers the text
+   that I'm sent, and not its timing or what can be deduced from it.
 5. The bell can't keep quiet: it tolls at least every third turn.
 6. A hook catches the bell exactly when the bell is within its reach, and nobody moves further than
    they may, or over land.
 7. Nobody can hold up my game by keeping silent, reading slowly or leaving.
+8. A computer never cheats. Nothing that's hidden from its seat affects its orders, including the
+   orders that others have given this turn.
+9. Every rule that holds among people holds with computers in the game, and my boat is told no more.
 
 ## Other rules
 The `rules` command gives the game's numbers. Besides those:
+- The boats win by hooking the bell. The bell wins by lasting until dawn, or until the hooks run
+  out.
+- A hearing holds the time and the side that the sound last came from. It holds no loudness, which
+  would give away the toll's age.
 - Boats start at random docks, and the bell on a random square at least five from every boat.
 - The boats share six hooks evenly, rounded up, so one to four boats have 6, 3, 2 or 2 each. A boat
   with none left still rows and listens. A catch with the last hook or on the last turn counts.
@@ -50,17 +35,48 @@ The `rules` command gives the game's numbers. Besides those:
   it hears the toll on beat 0. Sound never fades.
 - If quickest paths tie, the direction heard is the first of n, e, s, w, ne, se, sw and nw. A toll
   right under a boat comes from the first of those that has water, as one from further off could.
-- Anyone who gives an order is told whose orders the turn is still waiting for.
+- Anyone who gives an order is told whose orders the turn is still waiting for. So if the bell lets
+  time run out, the boats know that it stayed put.
+- Every toll is struck on beat 0, so a boat that lies still can sometimes work out a toll's age from
+  its beat and side. That's so for 4 to 5% of the pairs of squares on each lake.
+- A turn in which the bell tolls takes the server about 0.14 ms longer, which a boat that times its
+  replies with a program can notice.
 - An order can be replaced until the turn is played. A player who gives none in time stays put, and
   a bell that's due tolls anyway.
 - A bell that leaves or loses its connection forfeits. A boat that does so stays on the chart and
-  loses its hooks, and the bell wins when all have gone. Nobody can rejoin or watch a game under
-  way.
-- Anyone in a room can start a game, which ends the last one's replay. The bell has to be taken
+  loses its hooks, and the bell wins when all have gone, which a computer never does. Nobody can
+  rejoin or watch a game under way.
+- A room has no host and isn't private. Anyone who knows its name can join between games, take the
+  name of a player who has left, or take the bell and keep it. No person can be put out.
+- Anyone in a room can start a game, which ends the last one's replay. A person has to take the bell
   afresh for each game. The replay shows a frame about every two seconds.
-- Commands and names ignore case. Names are 1 to 16 letters or digits, and a line is at most 400
-  bytes, with no control characters. A bad line is refused, and the connection stays open.
+- Commands and names ignore case. People's names are 1 to 16 letters or digits, and a line is at
+  most 400 bytes, with no control characters. A bad line is refused, and the connection stays open.
+- Whoever makes a room is told how to play the computer. When a second person joins, the room is
+  told to type `bell` and `start`, or just `start` if the bell is taken.
 - After a burst of 40, a player's lines are read at five a second. A blank line counts, and so does
   each 400 bytes of one that's too long. If they hang up with lines still unread, the room may not
   see them go for another two turns.
 - A player is disconnected after an hour's silence, or once 64 KB of output is waiting for them.
+  Time spent waiting for a game counts as silence, so a bell can be cut off in turn 1, and forfeit.
+
+Computer players:
+- Between games, anyone in a room can seat one with `bot bell` or `bot boat`, or remove one with
+  `dismiss NAME`. Neither touches the last game's replay.
+- It's named `bot-N`, with the lowest number from 1 that's free in its room. It's announced, listed,
+  drawn and replayed as a person is.
+- It counts towards a room's five seats, and the two that a game needs. A person who joins a full
+  room replaces its highest-numbered computer boat, if it has one. A refused join removes nobody.
+- It keeps its side from game to game, so `who` marks a computer bell even during a game. While it
+  has the bell, `bell` is refused. While anyone has the bell, `bot bell` is refused for that reason,
+  even in a full room. If nobody has it, lots are drawn among the people.
+- A room goes when its last person does, with its computers and any game.
+- It's never waited for or late, and it neither talks nor reads talk.
+- It chooses from what a person in its seat would have been shown in this game, and from chance.
+  Computer boats don't pool their hearings.
+- Over 300 games or more on the three lakes, a lone computer boat catches at least 90% of bells that
+  never move, and 70% of those that creep at random, if they toll only when due.
+- Against that boat, the computer bell wins at least 15 more games in a hundred than the random one.
+  It sometimes tolls before it's due, and doesn't always play alike from the same start.
+- With a hundred rooms playing at once, each with four computer boats, a turn's news comes within a
+  second of the person's order.
