@@ -83,7 +83,8 @@ pub fn parse(line: [u8]) -> Command {
     ["rules"] => :rules
     ["quit"] => :quit
     ["who"] => :in_room(:who)
-    ["say", _, ..] => :in_room(:say(message))
+    ["say"] => fail refusal("Type: say TEXT")
+    ["say", ..] => :in_room(:say(message))
     ["bell"] => :in_room(:be_bell)
     ["boat"] => :in_room(:be_boat)
     ["start"] => :in_room(:start(none))
@@ -98,7 +99,8 @@ pub fn parse(line: [u8]) -> Command {
 fn parse_game_command(words: [Str], message: Str) -> GameCommand {
   match words {
     ["look"] => :look
-    ["crew", _, ..] => :crew(message)
+    ["crew"] => fail refusal("Type: crew TEXT")
+    ["crew", ..] => :crew(message)
     ["wait"] => :wait
     ["row" | "creep"] => fail refusal("Which way? Add a direction, such as n or se.")
     ["row" | "hook", ..] => :boat_order(parse_order(words[1..], words[0] == "hook"))

@@ -6,6 +6,9 @@ expect parse("hook NE north")
 
 expect parse("creep w") == :in_room(:in_game(:bell_order(Order { steps: [:w] })))
 
+expect parse("say ") fails Refusal { reason: "Type: say TEXT" }
+expect parse("crew") fails Refusal { reason: "Type: crew TEXT" }
+
 test "a malformed line is refused" {
   line = each(
     "say",

@@ -190,6 +190,8 @@ test "an illegal order is explained to its sender alone, and isn't counted" with
     _ = start_game(["ann", "bob", "cat"])
     expect send("ann", "creep n n") == "! That's too far. Only row takes two steps.\n"
     expect send("bob", "hook n n") == "! That's too far. Only row takes two steps.\n"
+    expect send("bob", "hook n n n") == "! That's too far. Only row takes two steps.\n"
+    expect send("bob", "row n s n") == "! That's too far. A boat rows two steps at most.\n"
     for _ in 0..3 {
       expect send("cat", "wait").ends_with(" Waiting for ann, bob.\n")
       for (player, line) in [("bob", "hook"), ("ann", "wait")] { _ = send(player, line) }

@@ -126,7 +126,7 @@ fn Round.tell_crew(self, edit mail: List<Letter>, id: ClientId, message: Str) {
 
 fn Round.order_bell(edit self, edit mail: List<Letter>, id: ClientId, order: Order) {
   if id != @bell.id { fail refusal("You're a boat. You can row, hook or wait.") }
-  @played.order_bell(order) catch illegal { fail refusal(explain(illegal)) }
+  @played.order_bell(order) catch illegal { fail refusal(explain(illegal, is_row: false)) }
   plan = @played.bell_plan else panic("the order was taken")
   deed = if plan.acts or @played.must_toll() { " and toll" } else { "" }
   @confirm(edit mail, id, "You will {describe_move("creep", @played.bell, plan)}{deed}.")
@@ -134,7 +134,10 @@ fn Round.order_bell(edit self, edit mail: List<Letter>, id: ClientId, order: Ord
 
 fn Round.order_boat(edit self, edit mail: List<Letter>, id: ClientId, order: Order) {
   number = @boat_of(id) else fail refusal("You're the bell. You can creep, toll or wait.")
-  @played.order_boat(number, order) catch illegal { fail refusal(explain(illegal)) }
+  @played.order_boat(number, order) catch illegal {
+    fail refusal(explain(illegal, is_row: not order.acts))
+  }
+
   boat = @played.boats[number]
   plan = boat.plan else panic("the order was taken")
   deed = if plan.acts { " and drop a hook" } else { "" }
@@ -149,10 +152,11 @@ fn Round.wait(edit self, edit mail: List<Letter>, id: ClientId) {
   }
 }
 
-table explain(illegal: IllegalOrder) -> Str {
-  :too_far  => "That's too far. Only row takes two steps."
-  :aground  => "Land is in the way. You can't cut its corners either."
-  :no_hooks => "You have no hooks left."
+table explain(illegal: IllegalOrder, is_row: Bool) -> Str {
+  :too_far  | true  => "That's too far. A boat rows two steps at most."
+  :too_far  | false => "That's too far. Only row takes two steps."
+  :aground  | _     => "Land is in the way. You can't cut its corners either."
+  :no_hooks | _     => "You have no hooks left."
 }
 
 fn describe_move(verb: Str, from: Square, plan: Plan) -> Text {
