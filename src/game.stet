@@ -319,7 +319,7 @@ fn cast_hooks(boats: [Boat], turn: Turn, bell: Square) -> List<Cast> {
   casts
 }
 
-fn judge(hook: Square, bell: Square) -> Bite {
+pub fn judge(hook: Square, bell: Square) -> Bite {
   gap = distance(hook, bell)
   if gap <= hook_reach { :caught } else if gap <= tremble_reach { :trembles } else { :nothing }
 }
