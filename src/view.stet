@@ -1,4 +1,5 @@
-// What a boat may know. Its screen is drawn from this alone, so it can't show anything else.
+// What each seat may know. A boat's screen is drawn from this alone, so it can't show anything
+// else, and it's all that a computer player is given.
 import ./game { Cast, Game, Turn }
 import ./lake { Lake, Square }
 import ./water { Hearing }
@@ -15,6 +16,9 @@ pub data BoatView {
   hearings: List<Hearing>,
 }
 
+// As much of the bell's screen as a computer bell has a use for.
+pub data BellView { surface: Surface, square: Square }
+
 pub fn surface(played: Game) -> Surface {
   Surface {
     chart: played.water.chart,
@@ -30,6 +34,10 @@ pub fn from_boat(played: Game, boat: Int) -> BoatView {
     track: track(played, boat),
     hearings: played.water.hearings(boat),
   }
+}
+
+pub fn from_bell(played: Game) -> BellView {
+  BellView { surface: surface(played), square: played.bell }
 }
 
 fn track(played: Game, boat: Int) -> List<Square> {
