@@ -1,8 +1,9 @@
 // Shows a finished game to the players of a room, a frame at a time. Each watches separately.
 import ./command { refusal }
 import ./game { Turn }
+import ./player { ClientId }
 import ./replay { Recording }
-import ./room { ClientId, Letter }
+import ./room { Letter }
 
 const frame_time = 2s
 

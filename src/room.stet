@@ -6,16 +6,13 @@ import ./charts
 import ./command { GameCommand, Name, Refusal, RoomCommand, refusal }
 import ./lake { Lake }
 import ./playback { Playback }
+import ./player { ClientId, Person, Player, people_among }
 import ./round { Round }
 
 const max_players = 5
 
-pub type ClientId = Int
-
 // Text for one client, without its last newline.
 pub data Letter { to: ClientId, text: Text }
-
-pub data Player { id: ClientId, name: Name }
 
 type Phase = gathering | playing(Round) | finished(Playback)
 
@@ -28,7 +25,10 @@ pub type Room {
 
 pub fn new(turn_time: Duration) -> Room { Room { turn_time } }
 
-pub fn Room.is_empty(self) -> Bool { @players.is_empty() }
+// Computers don't keep a room open.
+pub fn Room.is_empty(self) -> Bool { @people().is_empty() }
+
+fn Room.people(self) -> List<Person> { people_among(@players) }
 
 pub fn Room.join(edit self, edit mail: List<Letter>, id: ClientId, name: Name) {
   claim if old @phase is :playing(_) {
@@ -37,8 +37,8 @@ pub fn Room.join(edit self, edit mail: List<Letter>, id: ClientId, name: Name) {
 
   if @phase is :playing(_) { fail refusal("A game is under way in that room.") }
   if @players.size >= max_players { fail refusal("That room is full.") }
-  if @players.any(player => player.name == name) { fail refusal("That name is taken there.") }
-  @players.push(Player { id, name })
+  if @players.any(player => player.name() == name) { fail refusal("That name is taken there.") }
+  @players.push(:person(Person { id, name }))
   @tell_all(edit mail, "{name} joins. {@roster()}")
   if @players.size == 2 {
     @tell_all(edit mail, "Type bell to be the bell, and start when everyone is here.")
@@ -54,7 +54,7 @@ pub fn Room.leave(edit self, edit mail: List<Letter>, id: ClientId, now: Monoton
 
 fn Room.unseat(edit self, edit mail: List<Letter>, id: ClientId) {
   player = @players.remove(@seat_of(id))
-  @tell_all(edit mail, "{player.name} leaves.")
+  @tell_all(edit mail, "{player.name()} leaves.")
   if @volunteer == id { @volunteer = none }
   if edit @phase is :playing(current) { current.leave(id) }
   if edit @phase is :finished(showing) { showing.stop(id) }
@@ -69,12 +69,12 @@ pub fn Room.obey(
 ) {
   claim keeps_time(old self, self, now)
 
-  seat = @seat_of(id)
+  :person(sender) = @players[@seat_of(id)] else panic("a client is a person")
   match command {
     :who => mail.push(Letter { to: id, text: @roster() })
-    :say(message) => @tell_all(edit mail, "<{@players[seat].name}> {message}")
-    :be_bell => @choose_bell(edit mail, @players[seat])
-    :be_boat => @choose_boat(edit mail, @players[seat])
+    :say(message) => @tell_all(edit mail, "<{sender.name}> {message}")
+    :be_bell => @choose_bell(edit mail, sender)
+    :be_boat => @choose_boat(edit mail, sender)
     :start(lake) => @start(edit mail, choose_lake(lake), now)
     :in_game(what) => @play(edit mail, id, what, now)
     :replay(turn) => @replay(edit mail, id, turn, now)
@@ -82,21 +82,21 @@ pub fn Room.obey(
   }
 }
 
-fn Room.choose_bell(edit self, edit mail: List<Letter>, player: Player) {
+fn Room.choose_bell(edit self, edit mail: List<Letter>, person: Person) {
   @refuse_during_game()
-  if @volunteer is some(other) and other != player.id {
-    fail refusal("{@players[@seat_of(other)].name} has taken the bell.")
+  if @volunteer is some(other) and other != person.id {
+    fail refusal("{@players[@seat_of(other)].name()} has taken the bell.")
   }
 
-  @volunteer = player.id
-  @tell_all(edit mail, "{player.name} will be the bell.")
+  @volunteer = person.id
+  @tell_all(edit mail, "{person.name} will be the bell.")
 }
 
-fn Room.choose_boat(edit self, edit mail: List<Letter>, player: Player) {
+fn Room.choose_boat(edit self, edit mail: List<Letter>, person: Person) {
   @refuse_during_game()
-  if @volunteer != player.id { fail refusal("You haven't taken the bell.") }
+  if @volunteer != person.id { fail refusal("You haven't taken the bell.") }
   @volunteer = none
-  @tell_all(edit mail, "{player.name} gives up the bell.")
+  @tell_all(edit mail, "{person.name} gives up the bell.")
 }
 
 fn choose_lake(wanted: Text?) -> Lake {
@@ -185,7 +185,7 @@ pub fn Room.advance(edit self, edit mail: List<Letter>, now: MonotonicTime) {
   ending = current.ending() else return
   var showing = playback.new(current.recording())
   @tell_all(edit mail, "\n== {ending} ==")
-  for player in @players { showing.play(edit mail, player.id, now) }
+  for person in @people() { showing.play(edit mail, person.id, now) }
   @phase = :finished(showing)
 }
 
@@ -215,18 +215,25 @@ fn Room.stop_replay(edit self, edit mail: List<Letter>, id: ClientId) {
 }
 
 fn Room.seat_of(self, id: ClientId) -> Int {
-  @players.find_where(player => player.id == id)
+  @players.find_where(player => player.is_client(id))
     else panic("a client is in the room that it joined")
 }
 
 fn Room.roster(self) -> Text {
-  names =
-    @players.map(player => "{player.name}{if @volunteer == player.id { " (bell)" } else { "" }}")
+  names = @players.map(player => "{player.name()}{if @has_bell(player) { " (bell)" } else { "" }}")
   "Here: {names.join(", ")}."
 }
 
-fn Room.tell_all(self, edit mail: List<Letter>, text: Str) {
-  claim mail == old mail + @players.map(player => Letter { to: player.id, text })
+// Whether this player is to be the bell in the next game.
+fn Room.has_bell(self, player: Player) -> Bool {
+  match player {
+    :person(person) => @volunteer == person.id
+    :computer(computer) => computer.side is :bell
+  }
+}
 
-  for player in @players { mail.push(Letter { to: player.id, text }) }
+fn Room.tell_all(self, edit mail: List<Letter>, text: Str) {
+  claim mail == old mail + @people().map(person => Letter { to: person.id, text })
+
+  for person in @people() { mail.push(Letter { to: person.id, text }) }
 }

@@ -1,11 +1,14 @@
 // A game with its players: who moves which piece, and who is told what.
 part secrecy/round
 
+import random
 import ./command { GameCommand, Refusal, refusal }
+import ./computer
 import ./game { Game, IllegalOrder, Order, Outcome, Plan }
 import ./lake { Lake, Square, area, square_name }
+import ./player { ClientId, Person, Player, people_among }
 import ./replay { Recording }
-import ./room { ClientId, Letter, Player }
+import ./room { Letter }
 import ./screen
 import ./view
 
@@ -18,6 +21,7 @@ pub type Round {
   departed: List<ClientId> = [],
   turn_time: Duration,
   deadline: MonotonicTime,  // when this turn is played without those who have given no order
+  luck: Int,                // the seed of all that the computers leave to chance
 }
   claim @rowers.size == @played.boats.size
 
@@ -41,17 +45,18 @@ pub fn begin(
 
   places = hiding_places(chart, docks)
   played = game.new(chart, places[Random.below(places.size)], docks)
-  round = Round { played, bell, rowers, turn_time, deadline: now + turn_time }
+  luck = Random.below(Int.max_value())
+  round = Round { played, bell, rowers, turn_time, deadline: now + turn_time, luck }
   mail.append(round.greetings(now))
   round
 }
 
 pub fn Round.greetings(self, now: MonotonicTime) -> List<Letter> {
-  @players().map(player => Letter { to: player.id, text: @greeting(player.id, now) })
+  @people().map(person => Letter { to: person.id, text: @greeting(person.id, now) })
 }
 
 fn Round.greeting(self, id: ClientId, now: MonotonicTime) -> Text {
-  "\n== Night falls on {@played.water.chart.name}. {@bell.name} is the bell. ==\n{@prompt(id, now)}"
+  "\n== Night falls on {@played.water.chart.name}. {@bell.name()} is the bell. ==\n{@prompt(id, now)}"
 }
 
 fn hiding_places(chart: Lake, docks: [Square]) -> List<Square> {
@@ -69,18 +74,22 @@ fn hiding_places(chart: Lake, docks: [Square]) -> List<Square> {
   places
 }
 
-fn Round.players(self) -> List<Player> {
-  ([@bell] + @rowers).filter(player => not @departed.has(player.id))
+fn Round.has_left(self, player: Player) -> Bool {
+  player is :person(person) and @departed.has(person.id)
 }
 
-fn Round.crew(self) -> List<Player> { @rowers.filter(rower => not @departed.has(rower.id)) }
+fn Round.people(self) -> List<Person> {
+  people_among(([@bell] + @rowers).filter(player => not @has_left(player)))
+}
 
-fn Round.rower_names(self) -> List<Text> { @rowers.map(rower => "{rower.name}") }
+fn Round.crew(self) -> List<Player> { @rowers.filter(rower => not @has_left(rower)) }
+
+fn Round.rower_names(self) -> List<Text> { @rowers.map(rower => rower.name()) }
 
 // Returns none for the bell.
 fn Round.boat_of(self, id: ClientId) -> Int? {
-  if id == @bell.id { return none }
-  @rowers.find_where(rower => rower.id == id) else panic("everyone in the room is in its game")
+  if @bell.is_client(id) { return none }
+  @rowers.find_where(rower => rower.is_client(id)) else panic("everyone in the room is in its game")
 }
 
 pub fn Round.obey(
@@ -119,13 +128,13 @@ fn Round.prompt(self, id: ClientId, now: MonotonicTime) -> Text {
 
 fn Round.tell_crew(self, edit mail: List<Letter>, id: ClientId, message: Str) {
   sender = @rowers[@boat_of(id) else fail refusal("Only the boats have a crew.")]
-  for rower in @crew() {
-    mail.push(Letter { to: rower.id, text: "<{sender.name} to crew> {message}" })
+  for rower in people_among(@crew()) {
+    mail.push(Letter { to: rower.id, text: "<{sender.name()} to crew> {message}" })
   }
 }
 
 fn Round.order_bell(edit self, edit mail: List<Letter>, id: ClientId, order: Order) {
-  if id != @bell.id { fail refusal("You're a boat. You can row, hook or wait.") }
+  if not @bell.is_client(id) { fail refusal("You're a boat. You can row, hook or wait.") }
   @played.order_bell(order) catch illegal { fail refusal(explain(illegal, is_row: false)) }
   plan = @played.bell_plan else panic("the order was taken")
   deed = if plan.acts or @played.must_toll() { " and toll" } else { "" }
@@ -145,7 +154,7 @@ fn Round.order_boat(edit self, edit mail: List<Letter>, id: ClientId, order: Ord
 }
 
 fn Round.wait(edit self, edit mail: List<Letter>, id: ClientId) {
-  if id == @bell.id {
+  if @bell.is_client(id) {
     @order_bell(edit mail, id, Order {})
   } else {
     @order_boat(edit mail, id, Order {})
@@ -164,9 +173,14 @@ fn describe_move(verb: Str, from: Square, plan: Plan) -> Text {
 }
 
 fn Round.confirm(self, edit mail: List<Letter>, id: ClientId, text: Str) {
-  awaited = @awaited().map(player => "{player.name}")
+  awaited = @awaited().map(player => player.name())
   rest = if awaited.is_empty() { "" } else { " Waiting for {awaited.join(", ")}." }
   mail.push(Letter { to: id, text: "{text}{rest}" })
+}
+
+// Computers are never waited for, and nor is anyone who has left.
+fn Round.waits_for(self, player: Player, plan: Plan?) -> Bool {
+  player is :person(_) and plan is none and not @has_left(player)
 }
 
 // The players who have yet to give an order this turn.
@@ -174,9 +188,9 @@ fn Round.awaited(self) -> List<Player> {
   claim result == awaited_among(self, @rowers.size)
 
   var players = List<Player>()
-  if @played.bell_plan is none { players.push(@bell) }
+  if @waits_for(@bell, @played.bell_plan) { players.push(@bell) }
   for number, rower in @rowers {
-    if @played.boats[number].plan is none and not @departed.has(rower.id) { players.push(rower) }
+    if @waits_for(rower, @played.boats[number].plan) { players.push(rower) }
   }
 
   players
@@ -186,22 +200,27 @@ fn Round.awaited(self) -> List<Player> {
 spec fn awaited_among(round: Round, count: Int) -> [Player] {
   claim if 0 <= count <= round.rowers.size {
     result.is_empty()
-      == (round.played.bell_plan is not none and every number in 0..count {
-        round.played.boats[number].plan is not none or round.departed.has(round.rowers[number].id)
+      == (is_settled(round, round.bell, round.played.bell_plan) and every number in 0..count {
+        is_settled(round, round.rowers[number], round.played.boats[number].plan)
       })
   }
 
   if count <= 0 or count > round.rowers.size {
-    return if round.played.bell_plan is none { [round.bell] } else { [] }
+    return if is_settled(round, round.bell, round.played.bell_plan) { [] } else { [round.bell] }
   }
 
   rower = round.rowers[count - 1]
-  is_awaited = round.played.boats[count - 1].plan is none and not round.departed.has(rower.id)
-  if is_awaited {
-    awaited_among(round, count - 1) + [rower]
-  } else {
+  if is_settled(round, rower, round.played.boats[count - 1].plan) {
     awaited_among(round, count - 1)
+  } else {
+    awaited_among(round, count - 1) + [rower]
   }
+}
+
+// The turn needs nothing more from a computer, or a person who has given an order or left.
+spec fn is_settled(round: Round, player: Player, plan: Plan?) -> Bool {
+  :person(person) = player else return true
+  plan is not none or round.departed.has(person.id)
 }
 
 pub fn Round.is_due(self, now: MonotonicTime) -> Bool {
@@ -210,12 +229,13 @@ pub fn Round.is_due(self, now: MonotonicTime) -> Bool {
   now >= @deadline or @awaited().is_empty()
 }
 
-// Time is up, or everyone who's still here has given an order.
+// Time is up, or every person who's still here has given an order.
 pub spec fn is_ready(round: Round, now: MonotonicTime) -> Bool {
   now >= round.deadline
-    or round.played.bell_plan is not none and every number in 0..round.rowers.size {
-      round.played.boats[number].plan is not none or round.departed.has(round.rowers[number].id)
-    }
+    or is_settled(round, round.bell, round.played.bell_plan)
+      and every number in 0..round.rowers.size {
+        is_settled(round, round.rowers[number], round.played.boats[number].plan)
+      }
 }
 
 pub spec fn is_same_turn(before: Round, after: Round) -> Bool {
@@ -234,6 +254,7 @@ pub fn Round.play_turn(edit self, edit mail: List<Letter>, now: MonotonicTime) {
   claim mail == old mail + @reports((old self).awaited(), now)
 
   late = @awaited()
+  @order_computers()
 
   // allow(slow-guard): a game has at most eight casts and four boats to look through.
   @played.play_turn()
@@ -241,9 +262,40 @@ pub fn Round.play_turn(edit self, edit mail: List<Letter>, now: MonotonicTime) {
   mail.append(@reports(late, now))
 }
 
+fn Round.order_computers(edit self) {
+  if @bell is :computer(_) {
+    @played.order_bell(@computer_bell_order()) catch _ { panic("a computer's order is legal") }
+  }
+
+  for number, rower in @rowers {
+    if rower is :person(_) { continue }
+    @played.order_boat(number, @computer_boat_order(number)) catch _ {
+      panic("a computer's order is legal")
+    }
+  }
+}
+
+fn Round.computer_bell_order(self) -> Order {
+  var luck = @luck_of(0)
+  computer.bell_order(view.from_bell(@played), edit luck)
+}
+
+fn Round.computer_boat_order(self, boat: Int) -> Order {
+  var luck = @luck_of(boat + 1)
+  computer.boat_order(view.from_boat(@played, boat), boat, edit luck)
+}
+
+// Each seat has its own generator in each turn. If they shared one, the numbers that one computer
+// got would depend on how many another had drawn, and so on what that one knew.
+fn Round.luck_of(self, seat: Int) -> random.Rng {
+  random.stream(@luck, seat * game.last_turn + @played.turn)
+}
+
 fn Round.reports(self, late: [Player], now: MonotonicTime) -> List<Letter> {
-  @players()
-    .map(player => Letter { to: player.id, text: @report(player.id, late.has(player), now) })
+  @people().map(person => Letter {
+    to: person.id,
+    text: @report(person.id, late.has(:person(person)), now),
+  })
 }
 
 // What a player is told of the turn that has just been played.
@@ -268,10 +320,10 @@ pub fn Round.leave(edit self, id: ClientId) {
 pub fn Round.ending(self) -> Text? {
   claim (result is none)
     == (@played.outcome() is none
-      and not @departed.has(@bell.id)
-      and any rower in @rowers { not @departed.has(rower.id) })
+      and not (@bell is :person(person) and @departed.has(person.id))
+      and any rower in @rowers { not (rower is :person(person) and @departed.has(person.id)) })
 
-  if @departed.has(@bell.id) { return "The bell has left the game. The boats win!" }
+  if @has_left(@bell) { return "The bell has left the game. The boats win!" }
   if @crew().is_empty() { return "The boats have all gone home. The bell wins!" }
   announce(try @played.outcome())
 }

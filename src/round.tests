@@ -1,6 +1,8 @@
 import ./charts
 import ./game { Order }
+import ./helpers
 import ./lake { Direction, square_at }
+import ./player { Computer, Side }
 
 // A channel, with a creek of weed that runs south from C1.
 const creek = lake.from_chart("creek", ". . . . . . . . . . . . .\n# # \"\n# # \"\n# # \"")
@@ -11,10 +13,11 @@ fn bobs_night(bell: Square, steps: [Direction]) -> (Text, Int) {
   var mail = List<Letter>()
   var round = Round {
     played: game.new(creek, bell, [0]),
-    bell: Player { id: 0, name: "ann" },
-    rowers: [Player { id: 1, name: "bob" }],
+    bell: :person(Person { id: 0, name: "ann" }),
+    rowers: [:person(Person { id: 1, name: "bob" })],
     turn_time: 90s,
     deadline: Clock.monotonic() + 90s,
+    luck: 0,
   }
 
   for turn in 1..=6 {
@@ -37,15 +40,15 @@ test "a boat is sent the same for an old toll from afar as for a new one from ne
   expect far == near
 }
 
-fn player(id: ClientId) -> Player { Player { id, name: "p{id}" } }
+fn person(id: ClientId) -> Player { :person(Person { id, name: "p{id}" }) }
 
 fn random_start(chart: Lake, boats: Int) -> Game {
   var mail = List<Letter>()
   begin(
     edit mail,
     chart,
-    player(0),
-    List.filled_by(boats, boat => player(boat + 1)),
+    person(0),
+    List.filled_by(boats, boat => person(boat + 1)),
     90s,
     Clock.monotonic(),
   ).played
@@ -68,7 +71,9 @@ test "the bell is put in each of its hiding places by lot, even with every dock 
     for _ in 0..4 { Random.below.answer_next(0) }
     Random.below.answer_next(lot)
     expect random_start(chart, 4).bell == place
-    expect Random.below.calls.last()?.args.n == places.size
+
+    // The last lot is the computers' luck.
+    expect Random.below.calls.last_items(2)[0].args.n == places.size
   }
 }
 
@@ -82,10 +87,11 @@ test "the bell is told where it will go, and whether it will toll" {
   now = Clock.monotonic()
   var round = Round {
     played: game.new(creek, 12, [0]),
-    bell: player(0),
-    rowers: [player(1)],
+    bell: person(0),
+    rowers: [person(1)],
     turn_time: 90s,
     deadline: now + 90s,
+    luck: 0,
   }
 
   for (order, promise, is_forced) in [
@@ -115,10 +121,11 @@ fn marsh_night(boats: Int, own: Int, bell: Square, tolls_early: Bool) -> (Text, 
   now = Clock.monotonic()
   var round = Round {
     played: game.new(marsh, bell, List.filled_by(boats, boat => if boat == own { 0 } else { 5 })),
-    bell: player(0),
-    rowers: List.filled_by(boats, boat => player(boat + 1)),
+    bell: person(0),
+    rowers: List.filled_by(boats, boat => person(boat + 1)),
     turn_time: 90s,
     deadline: now + 90s,
+    luck: 0,
   }
 
   var mail = round.greetings(now)
@@ -142,4 +149,98 @@ test "a boat can't tell how near an unheard bell is, how often it tolls, or who 
   expect heard_far == 0 and heard_near >= boats - 1
   expect far.count("drops a hook") == 2 and far.count("You hear nothing.") == 5
   expect far == near
+}
+
+fn bot(number: Int, side: Side) -> Player { :computer(Computer { number, side }) }
+
+fn seated(played: Game, bell: Player, rowers: [Player], luck: Int) -> Round {
+  Round { played, bell, rowers, turn_time: 90s, deadline: Clock.monotonic() + 90s, luck }
+}
+
+test "computers move, but aren't waited for or written to" {
+  now = Clock.monotonic()
+  var mail = List<Letter>()
+  var round = begin(edit mail, charts.lakes[0], bot(1, :bell), [bot(2, :boat), person(7)], 90s, now)
+  expect mail[0].text.contains("bot-1 is the bell.") and mail[0].text.contains("1 bot-2 at ")
+  for _ in 0..2 {
+    expect not round.is_due(now)
+    round.obey(edit mail, 7, :wait, now)
+    expect round.is_due(now)
+    round.play_turn(edit mail, now)
+  }
+
+  expect mail.size == 5 and mail.all(letter => letter.to == 7)
+  expect mail.all(
+    letter => not letter.text.contains("Waiting") and not letter.text.contains("Time is")
+  )
+  expect round.played.boats[0].square != round.played.scenes[0].boats[0]
+}
+
+// Five turns on stillwater, in which two boats lie at K1 and A7, and the bell takes these steps
+// from turn 2 on.
+fn quiet_night(bell: Square, steps: [Direction]) -> Game {
+  chart = charts.lakes[0]
+  var played = game.new(chart, bell, chart.docks[..2])
+  for turn in 1..=5 {
+    if steps.get(turn - 2) is some(step) { played.order_bell(Order { steps: [step] }) }
+    played.play_turn()
+  }
+
+  played
+}
+
+fn tolls_heard(played: Game, boat: Int) -> List<Int> {
+  played.water.arrivals.filter(arrival => arrival.boat == boat).map(arrival => arrival.toll)
+}
+
+fn after_computers_play(played: Game, luck: Int) -> Game {
+  var round = seated(played, bot(1, :bell), [bot(2, :boat), bot(3, :boat)], luck)
+  var mail = List<Letter>()
+  round.play_turn(edit mail, Clock.monotonic())
+  round.played
+}
+
+test "a computer boat that has been shown the same does the same, whatever the truth is" (
+  luck: Int,
+) {
+  east = quiet_night(square_at(15, 3), [:w, :w, :w])
+  west = quiet_night(square_at(3, 7), [])
+  expect east.water.hearings(0) == west.water.hearings(0)
+  expect tolls_heard(east, 0) == [1] and tolls_heard(west, 0) == [0]
+  expect tolls_heard(east, 1).is_empty() and tolls_heard(west, 1) == [0, 1]
+
+  expect after_computers_play(east, luck).boats[0] == after_computers_play(west, luck).boats[0]
+}
+
+test "a computer's order doesn't depend on those that people have given this turn" (seed: u32) {
+  var rng = random.new(seed)
+  var played = helpers.random_game(charts.lakes[rng.below(charts.lakes.size)], 3, edit rng)
+  while played.outcome() is none {
+    var moves = List<(Plan?, Plan?)>()
+    for _ in 0..2 {
+      helpers.order_at_random(edit played, 0.3, edit rng)
+      var hunted = seated(played, bot(1, :bell), [person(1), person(2), person(3)], seed)
+      var hunting = seated(played, person(0), [person(1), bot(1, :boat), person(3)], seed)
+      hunted.order_computers()
+      hunting.order_computers()
+      moves.push((hunted.played.bell_plan, hunting.played.boats[1].plan))
+    }
+
+    expect moves[0] == moves[1]
+    played.play_turn()
+  }
+}
+
+test "a computer bell doesn't play alike in every game from the same start" {
+  chart = charts.lakes[0]
+  now = Clock.monotonic()
+  paths = List.filled_by(10, _ => {
+    for _ in 0..2 { Random.below.answer_next(0) }  // the dock and the hiding place
+    var mail = List<Letter>()
+    var round = begin(edit mail, chart, bot(1, :bell), [person(1)], 90s, now)
+    for _ in 0..8 { round.play_turn(edit mail, now) }
+    round.played.scenes.map(scene => scene.bell)
+  })
+
+  expect Set.of(paths.map(path => path[0])).size == 1 and Set.of(paths).size > 1
 }

@@ -3,7 +3,8 @@
 import shared_state { SharedState, Table, Tx, Visitor }
 import tasks
 import ./command { Name, RoomCommand, refusal }
-import ./room { ClientId, Letter, Room }
+import ./player { ClientId }
+import ./room { Letter, Room }
 
 const max_outbox_size = 64 << 10  // A client that falls further behind than this is disconnected.
 const tick = 500ms                // how often the rooms' deadlines are checked

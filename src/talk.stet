@@ -5,7 +5,7 @@ import shared_state
 import tasks
 import server/listener
 import ./command { Refusal, refusal }
-import ./room { ClientId }
+import ./player { ClientId }
 import ./state { Shared, output_added }
 
 const max_line_size = 400

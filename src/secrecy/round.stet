@@ -5,16 +5,17 @@ part of round
 
 // Whether this player rows in both rounds, and their boat has the same clues in both.
 pub spec fn have_same_clues(a: Round, b: Round, id: ClientId) -> Bool {
-  id != a.bell.id
-    and a.rowers.find_where(rower => rower.id == id) is some(boat)
+  not a.bell.is_client(id)
+    and a.rowers.find_where(rower => rower.is_client(id)) is some(boat)
     and view.have_same_clues(a.played, b.played, boat)
 }
 
-// The same, and nothing else that they may know differs. That includes who has given an order.
+// The same, and nothing else that they may know differs. That includes who has given an order, but
+// not the computers' luck.
 pub spec fn look_alike(a: Round, b: Round, id: ClientId) -> Bool {
-  identical(a, Round { ..b, played: a.played })
-    and id != a.bell.id
-    and a.rowers.find_where(rower => rower.id == id) is some(boat)
+  identical(a, Round { ..b, played: a.played, luck: a.luck })
+    and not a.bell.is_client(id)
+    and a.rowers.find_where(rower => rower.is_client(id)) is some(boat)
     and view.look_alike(a.played, b.played, boat)
     and (a.played.bell_plan is none) == (b.played.bell_plan is none)
     and every number in 0..a.rowers.size {
@@ -34,7 +35,7 @@ pub proof fn screens_agree(a: Round, b: Round, id: ClientId, was_late: Bool, now
   claim a.prompt(id, now) == b.prompt(id, now)
   claim a.report(id, was_late, now) == b.report(id, was_late, now)
 
-  if a.rowers.find_where(rower => rower.id == id) is some(boat) {
+  if a.rowers.find_where(rower => rower.is_client(id)) is some(boat) {
     view.hides_the_bell(a.played, b.played, boat)
   }
 }
@@ -45,7 +46,7 @@ pub proof fn start_keeps_secrets(a: Round, b: Round, id: ClientId, now: Monotoni
   claim if a.greetings(now) returns x and b.greetings(now) returns y { read_alike(x, y, id) }
 
   screens_agree(a, b, id, false, now)
-  prove a.players() == b.players()
+  prove a.people() == b.people()
 }
 
 pub proof fn waits_agree(a: Round, b: Round, id: ClientId, count: Int) {
