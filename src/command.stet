@@ -1,6 +1,7 @@
 // The lines that a player can type.
 import ./game { Order }
 import ./lake { Direction }
+import ./player { Side }
 
 // Everyone sees a name, so it mustn't be able to pass for a message.
 pub type Name = Text where 1 <= it.size <= 16 and it.bytes.all(b => b is 'a'..='z' | '0'..='9')
@@ -13,6 +14,8 @@ pub type RoomCommand =
   | say(Text)
   | be_bell
   | be_boat
+  | bot(Side)
+  | dismiss(name: Text)
   | start(lake: Text?)
   | in_game(GameCommand)
   | replay(turn: Int?)
@@ -28,6 +31,9 @@ pub fn refusal(reason: Str) -> Refusal { Refusal { reason } }
 pub const help = """
   join ROOM NAME    enter a room, which is made if it's new
   bell, boat        take the bell or give it up (by default, lots are drawn)
+  bot bell          seat a computer player as the bell
+  bot boat          seat a computer player in a boat
+  dismiss NAME      remove a computer player
   start [LAKE]      begin a game for 2 to 5, on stillwater, horseshoe or skerries
   row DIR [DIR]     boat: take one or two steps, such as n or se
   hook [DIR]        boat: take one step if you like, and then drop a hook
@@ -87,6 +93,11 @@ pub fn parse(line: [u8]) -> Command {
     ["say", ..] => :in_room(:say(message))
     ["bell"] => :in_room(:be_bell)
     ["boat"] => :in_room(:be_boat)
+    ["bot", "bell"] => :in_room(:bot(:bell))
+    ["bot", "boat"] => :in_room(:bot(:boat))
+    ["bot", ..] => fail refusal("Type: bot bell, or bot boat")
+    ["dismiss", name] => :in_room(:dismiss(name))
+    ["dismiss", ..] => fail refusal("Type: dismiss NAME")
     ["start"] => :in_room(:start(none))
     ["start", lake] => :in_room(:start(lake))
     ["replay"] => :in_room(:replay(none))

@@ -565,6 +565,122 @@ test "a player who stops reading is dropped, and holds nobody up" with scenarios
 test "the rules and the help can be read before joining" with scenarios {
   with_server(() => {
     expect send("ann", "rules").contains("One player is a sunken bell")
-    expect send("ann", "help").starts_with("join ROOM NAME")
+    help = send("ann", "help")
+    expect help.starts_with("join ROOM NAME")
+    expect ["bot bell", "bot boat", "dismiss NAME"].all(line => help.contains("\n{line} "))
+  })
+}
+
+// Ann is left alone in the room with these computers, and with nothing to read.
+fn gather_computers(sides: [Str]) {
+  gather("mere", ["ann"])
+  for side in sides { expect send("ann", "bot {side}").contains(" joins.") }
+}
+
+test "a person plays a whole game against a computer bell, and then dismisses it" with scenarios {
+  with_server(() => {
+    gather("mere", ["ann"])
+    expect send("ann", "bot bell") == "bot-1 joins. Here: ann, bot-1 (bell).\n"
+    for line in ["bell", "bot bell"] { expect send("ann", line) == "! bot-1 has taken the bell.\n" }
+
+    opening = send("ann", "start stillwater")
+    dock = square_name(square_after(opening, "ann at "))
+    expect opening.starts_with("\n== Night falls on stillwater. bot-1 is the bell. ==\n")
+    expect opening.contains("1 ann at {dock}, 6 hooks") and opening.contains("You are boat 1:")
+    expect send("ann", "wait").starts_with("You will stay at {dock}.\n\n== Turn 1 ==\n")
+    for line in ["bot boat", "bot bell", "dismiss bot-1"] {
+      expect send("ann", line) == "! A game is under way.\n"
+    }
+
+    for turn in 2..=24 {
+      expect send("ann", "wait").contains("Dawn breaks") == (turn == 24)
+    }
+
+    expect send("ann", "who") == "Here: ann, bot-1 (bell).\n"
+    last_frame = send("ann", "replay 24")
+    expect last_frame.contains("== Replay, turn 24 of 24 ==")
+    expect send("ann", "dismiss BOT-1") == "bot-1 leaves.\n"
+    expect send("ann", "replay 24") == last_frame
+    expect send("ann", "start") == "! A game takes a bell and at least one boat.\n"
+    _ = send("ann", "bot boat")
+    expect send("ann", "replay 24") == last_frame
+  })
+}
+
+// Ann is the bell, and waits until the game is over. Returns all that she was sent.
+fn wait_out_game() -> Text {
+  var seen = ""
+  while not seen.contains(" win") {
+    reply = send("ann", "wait")
+    expect reply.count("== Turn") == 1
+    seen += reply
+  }
+
+  seen
+}
+
+test "computers take the lowest free number, fill the room and never draw the bell" with scenarios {
+  with_server(() => {
+    gather_computers(["boat", "boat", "boat", "boat"])
+    expect send("ann", "who") == "Here: ann, bot-1, bot-2, bot-3, bot-4.\n"
+    for line in ["bot boat", "bot bell"] { expect send("ann", line) == "! That room is full.\n" }
+    expect send("ann", "dismiss bot-2") == "bot-2 leaves.\n"
+    expect send("ann", "bot boat") == "bot-2 joins. Here: ann, bot-1, bot-3, bot-4, bot-2.\n"
+    for _ in 0..5 {
+      opening = send("ann", "start")
+      expect opening.contains("ann is the bell.") and opening.count(", 2 hooks") == 4
+      _ = wait_out_game()
+    }
+  })
+}
+
+test "a computer boat is in the news and the replay, even once it's dismissed" with scenarios {
+  with_server(() => {
+    gather_computers(["boat"])
+    _ = send("ann", "start")
+    night = wait_out_game()
+    expect night.contains("bot-1 drops a hook at ")
+    expect send("ann", "dismiss bot-1") == "bot-1 leaves.\n"
+    wait(70s)
+    replay = receive("ann")
+    expect replay.count("== Replay") == night.count("== Turn") + 1
+    expect replay.contains("1 bot-1 at ") and replay.contains("bot-1 hears toll ")
+    expect after_each(replay, "bot-1 drops a hook") == after_each(night, "bot-1 drops a hook")
+  })
+}
+
+test "a mistake in seating or dismissing a computer is explained" with scenarios {
+  with_server(() => {
+    gather("mere", ["ann", "bob"])
+    for line in ["dismiss bob", "dismiss bot-1"] {
+      expect send("ann", line) == "! No computer player here has that name.\n"
+    }
+
+    for line in ["bot", "bot fish"] {
+      expect send("ann", line) == "! Type: bot bell, or bot boat\n"
+    }
+
+    expect send("ann", "dismiss") == "! Type: dismiss NAME\n"
+    _ = send("ann", "bell")
+    expect send("bob", "bot bell") == "ann will be the bell.\n! ann has taken the bell.\n"
+    expect send("ann", "bot bell") == "! ann has taken the bell.\n"
+    expect send("cat", "bot boat").ends_with("! You aren't in a room. Type: join ROOM NAME\n")
+    expect send("cat", "join mere bot-1") == "! A name is 1 to 16 letters or digits.\n"
+  })
+}
+
+test "a game goes on while a computer rows, and its room goes with the last person" with scenarios {
+  with_server(() => {
+    gather("mere", ["ann", "bob"])
+    for line in ["bell", "bot boat"] { _ = send("ann", line) }
+    expect send("ann", "start").count(", 3 hooks") == 2
+    _ = send("bob", "leave")
+    expect receive("ann") == "bob leaves.\n"
+    reply = send("ann", "wait")
+    expect reply.contains("== Turn 1 ==") and reply.contains("Turn 2 of 24,")
+
+    close("ann")
+    expect send("cat", "join mere cat").contains("\ncat joins. Here: cat.\n")
+    expect send("cat", "replay") == "! There's no replay until a game has ended.\n"
   })
 }

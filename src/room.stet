@@ -6,7 +6,7 @@ import ./charts
 import ./command { GameCommand, Name, Refusal, RoomCommand, refusal }
 import ./lake { Lake }
 import ./playback { Playback }
-import ./player { ClientId, Person, Player, people_among }
+import ./player { ClientId, Computer, Person, Player, Side, people_among }
 import ./round { Round }
 
 const max_players = 5
@@ -19,7 +19,7 @@ type Phase = gathering | playing(Round) | finished(Playback)
 pub type Room {
   turn_time: Duration,
   players: List<Player> = [],
-  volunteer: ClientId? = none,  // who has asked to be the bell in the next game
+  volunteer: ClientId? = none,  // the person who has asked to be the bell in the next game
   phase: Phase = :gathering,
 }
 
@@ -38,11 +38,20 @@ pub fn Room.join(edit self, edit mail: List<Letter>, id: ClientId, name: Name) {
   if @phase is :playing(_) { fail refusal("A game is under way in that room.") }
   if @players.size >= max_players { fail refusal("That room is full.") }
   if @players.any(player => player.name() == name) { fail refusal("That name is taken there.") }
-  @players.push(:person(Person { id, name }))
-  @tell_all(edit mail, "{name} joins. {@roster()}")
+  @seat(edit mail, :person(Person { id, name }))
   if @players.size == 2 {
     @tell_all(edit mail, "Type bell to be the bell, and start when everyone is here.")
   }
+}
+
+fn Room.seat(edit self, edit mail: List<Letter>, player: Player) {
+  @players.push(player)
+  @tell_all(edit mail, "{player.name()} joins. {@roster()}")
+}
+
+fn Room.vacate(edit self, edit mail: List<Letter>, seat: Int) {
+  player = @players.remove(seat)
+  @tell_all(edit mail, "{player.name()} leaves.")
 }
 
 pub fn Room.leave(edit self, edit mail: List<Letter>, id: ClientId, now: MonotonicTime) {
@@ -53,8 +62,7 @@ pub fn Room.leave(edit self, edit mail: List<Letter>, id: ClientId, now: Monoton
 }
 
 fn Room.unseat(edit self, edit mail: List<Letter>, id: ClientId) {
-  player = @players.remove(@seat_of(id))
-  @tell_all(edit mail, "{player.name()} leaves.")
+  @vacate(edit mail, @seat_of(id))
   if @volunteer == id { @volunteer = none }
   if edit @phase is :playing(current) { current.leave(id) }
   if edit @phase is :finished(showing) { showing.stop(id) }
@@ -75,6 +83,8 @@ pub fn Room.obey(
     :say(message) => @tell_all(edit mail, "<{sender.name}> {message}")
     :be_bell => @choose_bell(edit mail, sender)
     :be_boat => @choose_boat(edit mail, sender)
+    :bot(side) => @seat_computer(edit mail, side)
+    :dismiss(name) => @dismiss(edit mail, name)
     :start(lake) => @start(edit mail, choose_lake(lake), now)
     :in_game(what) => @play(edit mail, id, what, now)
     :replay(turn) => @replay(edit mail, id, turn, now)
@@ -84,10 +94,7 @@ pub fn Room.obey(
 
 fn Room.choose_bell(edit self, edit mail: List<Letter>, person: Person) {
   @refuse_during_game()
-  if @volunteer is some(other) and other != person.id {
-    fail refusal("{@players[@seat_of(other)].name()} has taken the bell.")
-  }
-
+  if @volunteer != person.id { @refuse_if_bell_is_taken() }
   @volunteer = person.id
   @tell_all(edit mail, "{person.name} will be the bell.")
 }
@@ -97,6 +104,29 @@ fn Room.choose_boat(edit self, edit mail: List<Letter>, person: Person) {
   if @volunteer != person.id { fail refusal("You haven't taken the bell.") }
   @volunteer = none
   @tell_all(edit mail, "{person.name} gives up the bell.")
+}
+
+fn Room.refuse_if_bell_is_taken(self) {
+  if @bell_seat() is some(seat) { fail refusal("{@players[seat].name()} has taken the bell.") }
+}
+
+fn Room.seat_computer(edit self, edit mail: List<Letter>, side: Side) {
+  @refuse_during_game()
+  if side is :bell { @refuse_if_bell_is_taken() }
+  if @players.size >= max_players { fail refusal("That room is full.") }
+  var number = 1
+  while @players.any(player => player is :computer(other) and other.number == number) {
+    number += 1
+  }
+
+  @seat(edit mail, :computer(Computer { number, side }))
+}
+
+fn Room.dismiss(edit self, edit mail: List<Letter>, name: Str) {
+  @refuse_during_game()
+  seat = @players.find_where(player => player is :computer(_) and player.name() == name)
+    else fail refusal("No computer player here has that name.")
+  @vacate(edit mail, seat)
 }
 
 fn choose_lake(wanted: Text?) -> Lake {
@@ -114,10 +144,15 @@ fn Room.start(edit self, edit mail: List<Letter>, chart: Lake, now: MonotonicTim
   @refuse_during_game()
   if @players.size < 2 { fail refusal("A game takes a bell and at least one boat.") }
   var rowers = copy @players
-  bell =
-    rowers.remove(if @volunteer is some(id) { @seat_of(id) } else { Random.below(rowers.size) })
+  bell = rowers.remove(@bell_seat() else @draw_lots())
   @phase = :playing(round.begin(edit mail, chart, bell, rowers, @turn_time, now))
   @volunteer = none
+}
+
+// A computer keeps its side, so only people draw lots for the bell. Returns the winner's seat.
+fn Room.draw_lots(self) -> Int {
+  people = @people()
+  @seat_of(people[Random.below(people.size)].id)
 }
 
 fn Room.refuse_during_game(self) {
@@ -231,6 +266,8 @@ fn Room.has_bell(self, player: Player) -> Bool {
     :computer(computer) => computer.side is :bell
   }
 }
+
+fn Room.bell_seat(self) -> Int? { @players.find_where(player => @has_bell(player)) }
 
 fn Room.tell_all(self, edit mail: List<Letter>, text: Str) {
   claim mail == old mail + @people().map(person => Letter { to: person.id, text })
