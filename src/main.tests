@@ -7,6 +7,8 @@ import ./charts
 import ./lake { Direction, Square, square_name }
 import ./sound
 
+const wait_for_friends = "Wait for friends, or type bot bell or bot boat to play the computer."
+
 fn with_server(scenario: fn()) {
   scenarios.run(main, settings: ["--listen", "127.0.0.1:8090"], scenario)
 }
@@ -401,7 +403,7 @@ test "players who leave as the last order comes in leave an empty room" with sce
     players = ["ann", "bob", "cat"]
     _ = start_game(players)
     _ = simulate(only: [], () => tasks.map(players, player => send(player, "wait\nleave")))
-    expect send("dan", "join mere dan").ends_with("Here: dan.\n")
+    expect send("dan", "join mere dan").ends_with("Here: dan.\n{wait_for_friends}\n")
   })
 }
 
@@ -607,7 +609,7 @@ test "a person plays a whole game against a computer bell, and then dismisses it
   })
 }
 
-// Ann is the bell, and waits until the game is over. Returns all that she was sent.
+// Ann, the only person, waits until the game is over. Returns all that she was sent.
 fn wait_out_game() -> Text {
   var seen = ""
   while not seen.contains(" win") {
@@ -680,7 +682,76 @@ test "a game goes on while a computer rows, and its room goes with the last pers
     expect reply.contains("== Turn 1 ==") and reply.contains("Turn 2 of 24,")
 
     close("ann")
-    expect send("cat", "join mere cat").contains("\ncat joins. Here: cat.\n")
+    expect send("cat", "join mere cat").ends_with("\ncat joins. Here: cat.\n{wait_for_friends}\n")
     expect send("cat", "replay") == "! There's no replay until a game has ended.\n"
+  })
+}
+
+test "the first two people in a room are told what to do next" with scenarios {
+  with_server(() => {
+    expect send("ann", "join mere ann").ends_with("\nann joins. Here: ann.\n{wait_for_friends}\n")
+    (line, hint) = each(
+      ("who", "Type bell to be the bell, and start when everyone is here."),
+      ("bot boat", "Type bell to be the bell, and start when everyone is here."),
+      ("bot bell", "Type start when everyone is here."),
+      ("bell", "Type start when everyone is here."),
+    )
+    expect send("ann", line).lines().size == 1
+    expect send("bob", "join mere bob").ends_with(", bob.\n{hint}\n")
+    expect receive("ann").ends_with(", bob.\n{hint}\n")
+    expect send("cat", "join mere cat").ends_with(", bob, cat.\n")
+  })
+}
+
+test "a person who joins a full room replaces its highest-numbered computer boat" with scenarios {
+  with_server(() => {
+    gather_computers(["boat", "boat", "boat", "boat"])
+    for line in ["dismiss bot-2", "bot boat"] { _ = send("ann", line) }
+    expect send("bob", "join mere ann").ends_with("! That name is taken there.\n")
+    expect send("ann", "who") == "Here: ann, bot-1, bot-3, bot-4, bot-2.\n"
+    expect send("bob", "join mere bob").starts_with("bob joins.")
+    expect receive("ann")
+      .starts_with("bot-4 leaves.\nbob joins. Here: ann, bot-1, bot-3, bot-2, bob.\n")
+  })
+}
+
+test "nobody replaces a computer bell, or a computer that's in a game" with scenarios {
+  with_server(() => {
+    gather_computers(["boat", "boat", "boat", "bell"])
+    _ = send("ann", "start")
+    expect send("bob", "join mere bob").ends_with("! A game is under way in that room.\n")
+    _ = wait_out_game()
+    gather("mere", ["bob", "cat", "dan"])
+    expect send("eve", each("join mere eve", "join mere ann")).ends_with("! That room is full.\n")
+    expect send("bob", "who") == "Here: ann, bot-4 (bell), bob, cat, dan.\n"
+  })
+}
+
+test "with computers on both sides, only people are waited for, late or talked to" with scenarios {
+  scenarios.run(main, settings: ["--listen", "127.0.0.1:8090", "--turn-seconds", "2"], () => {
+    gather_computers(["bell"])
+    gather("mere", ["bob"])
+    _ = send("bob", "bot boat")
+    expect send("ann", "start").count(", 2 hooks") == 3
+    _ = receive("bob")
+    expect send("ann", "wait").ends_with(". Waiting for bob.\n")
+    expect send("ann", "crew hello") == "<ann to crew> hello\n"
+    expect receive("bob") == "<ann to crew> hello\n"
+    wait(2s)
+    expect receive("ann").starts_with("\n== Turn 1 ==\n")
+    expect receive("bob").starts_with("Time is up, so you stay where you are.\n\n== Turn 1 ==\n")
+  })
+}
+
+test "when people join and seat computers at once, every person gets a seat" with scenarios {
+  with_server(() => {
+    gather_computers(["boat", "boat"])
+    _ = simulate(only: [], () => tasks.map(["bob", "cat", "dan"], player => {
+      send(player, "join mere {player}\nbot boat\nbot boat")
+    }))
+
+    _ = receive("ann")
+    names = send("ann", "who").trim_prefix("Here: ").trim_suffix(".\n").split_text(", ").list()
+    expect names.sorted() == ["ann", "bob", "bot-1", "cat", "dan"]
   })
 }

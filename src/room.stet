@@ -36,12 +36,35 @@ pub fn Room.join(edit self, edit mail: List<Letter>, id: ClientId, name: Name) {
   }
 
   if @phase is :playing(_) { fail refusal("A game is under way in that room.") }
-  if @players.size >= max_players { fail refusal("That room is full.") }
-  if @players.any(player => player.name() == name) { fail refusal("That name is taken there.") }
-  @seat(edit mail, :person(Person { id, name }))
-  if @players.size == 2 {
-    @tell_all(edit mail, "Type bell to be the bell, and start when everyone is here.")
+  var replaced: Int? = none
+  if @players.size >= max_players {
+    replaced = @last_computer_boat() else fail refusal("That room is full.")
   }
+
+  if @players.any(player => player.name() == name) { fail refusal("That name is taken there.") }
+  if replaced is some(seat) { @vacate(edit mail, seat) }
+  @seat(edit mail, :person(Person { id, name }))
+  if hint(@people().size, @bell_seat() is not none) is some(text) { @tell_all(edit mail, text) }
+}
+
+// What a room is told when a person has joined it.
+table hint(people: Int, is_bell_taken: Bool) -> Str? {
+  1 | _     => "Wait for friends, or type bot bell or bot boat to play the computer."
+  2 | false => "Type bell to be the bell, and start when everyone is here."
+  2 | true  => "Type start when everyone is here."
+  _ | _     => none
+}
+
+// The seat of the computer boat that has the highest number.
+fn Room.last_computer_boat(self) -> Int? {
+  var found: Int? = none, highest = 0
+  for seat, player in @players {
+    if player is :computer(computer) and computer.side is :boat and computer.number > highest {
+      (found, highest) = (seat, computer.number)
+    }
+  }
+
+  found
 }
 
 fn Room.seat(edit self, edit mail: List<Letter>, player: Player) {
