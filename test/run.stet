@@ -1,5 +1,6 @@
 // Runs the built server on real sockets and a real clock. A hundred full rooms play the longest
-// game at once, with a toll in every turn, and then one room lets a turn run out of time.
+// game at once, with a toll in every turn. A hundred more play against four computer boats
+// each, and then one room lets a turn run out of time.
 import exec
 import net
 import settings
@@ -61,6 +62,40 @@ fn play_longest_game(port: net.Port, room: Str) {
   if heard == 0 or frames.count(" hears toll ") != heard { panic("the replay's hearings differ") }
 }
 
+// The rooms all give their orders at the same moment. A toll in every turn gives the computers the
+// most to think about.
+fn play_computers(port: net.Port) {
+  var bells = List.filled_by(room_count, room => {
+    var bell = join(port, "c{room}", "ann")
+    for _ in 0..4 { bell.say("bot boat") }
+    bell.say("start")
+    _ = bell.read_until("Turn 1 of 24")
+    bell
+  })
+
+  var slowest = 0s
+  for _ in 0..24 {
+    ordered = Clock.monotonic()
+    for edit bell in bells { bell.say("toll") }
+    for edit bell in bells {
+      _ = bell.read_until("== Turn")
+      slowest = max(slowest, Clock.monotonic() - ordered)
+    }
+
+    // A room whose game has ended starts another, so that a hundred are always playing.
+    for edit bell in bells {
+      bell.say("who")
+      if bell.read_until("Here:").contains(" win") { bell.say("start") }
+    }
+
+    // This keeps within the pace at which the server reads a player's lines.
+    _ = tasks.sleep(500ms)
+  }
+
+  Console.print("With computer boats, the slowest news took {slowest}.")
+  if slowest >= 1s { panic("a turn's news was late") }
+}
+
 fn let_time_run_out(port: net.Port) {
   var ann = join(port, "slow", "ann"), bob = join(port, "slow", "bob")
   ann.say("start")
@@ -86,5 +121,6 @@ fn main() {
     _ = tasks.map_index(room_count, room => play_longest_game(port, "r{room}"))
   })
 
+  with_server(port, 90, () => play_computers(port))
   with_server(port, 1, () => let_time_run_out(port))
 }
