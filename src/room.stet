@@ -295,5 +295,11 @@ fn Room.bell_seat(self) -> Int? { @players.find_where(player => @has_bell(player
 fn Room.tell_all(self, edit mail: List<Letter>, text: Str) {
   claim mail == old mail + @people().map(person => Letter { to: person.id, text })
 
-  for person in @people() { mail.push(Letter { to: person.id, text }) }
+  tell_each(edit mail, @people(), text)
+}
+
+pub fn tell_each(edit mail: List<Letter>, people: [Person], text: Str) {
+  claim mail == old mail + people.map(person => Letter { to: person.id, text })
+
+  for person in people { mail.push(Letter { to: person.id, text }) }
 }

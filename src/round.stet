@@ -128,9 +128,7 @@ fn Round.prompt(self, id: ClientId, now: MonotonicTime) -> Text {
 
 fn Round.tell_crew(self, edit mail: List<Letter>, id: ClientId, message: Str) {
   sender = @rowers[@boat_of(id) else fail refusal("Only the boats have a crew.")]
-  for rower in people_among(@crew()) {
-    mail.push(Letter { to: rower.id, text: "<{sender.name()} to crew> {message}" })
-  }
+  room.tell_each(edit mail, people_among(@crew()), "<{sender.name()} to crew> {message}")
 }
 
 fn Round.order_bell(edit self, edit mail: List<Letter>, id: ClientId, order: Order) {

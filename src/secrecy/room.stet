@@ -104,6 +104,39 @@ spec fn answer_alike(a: Answer, b: Answer, id: ClientId, sender: ClientId) -> Bo
   }
 }
 
+// A room passes a game's command to its round, and then plays the turn if that's due.
+proof fn play_ends_with_tick(
+  before: Posted,
+  sender: ClientId,
+  command: GameCommand,
+  now: MonotonicTime,
+) {
+  claim if before.room.phase is :playing(current)
+      and before.after_play(sender, command, now) returns _ {
+    sent = round.Sent { round: current, mail: before.mail }
+    sent.after_command(sender, command, now) returns _
+  }
+
+  claim if before.room.phase is :playing(current)
+      and before.after_play(sender, command, now) returns answer
+      and round.Sent { round: current, mail: before.mail }.after_command(
+        sender, command, now,
+      ) returns :refused(why) {
+    answer is :refused(told) and told == why
+  }
+
+  claim if before.room.phase is :playing(current)
+      and before.after_play(sender, command, now) returns answer
+      and round.Sent { round: current, mail: before.mail }.after_command(
+        sender, command, now,
+      ) returns :obeyed(next) {
+    midway = Posted { room: Room { ..before.room, phase: :playing(next.round) }, mail: next.mail }
+    midway.after_tick(now) returns _
+      and answer is :obeyed(after)
+      and identical(after, midway.after_tick(now))
+  }
+}
+
 proof fn play_keeps_secrets(
   a: Posted,
   b: Posted,
@@ -120,6 +153,8 @@ proof fn play_keeps_secrets(
     answer_alike(x, y, id, sender)
   }
 
+  play_ends_with_tick(a, sender, first, now)
+  play_ends_with_tick(b, sender, second, now)
   if a.room.phase is :playing(one) and b.room.phase is :playing(other) {
     here = round.Sent { round: one, mail: a.mail }
     there = round.Sent { round: other, mail: b.mail }

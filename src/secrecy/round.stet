@@ -145,19 +145,62 @@ pub proof fn own_command_keeps_secrets(
   require are_alike(a, b, id)
   claim if a.after_command(id, command, now) returns x
       and b.after_command(id, command, now) returns y {
-    match (x, y) {
-      (:obeyed(one), :obeyed(other)) => are_alike(one, other, id)
-      (:refused(one), :refused(other)) => one == other
-      else => false
-    }
+    answer_alike(x, y, id)
   }
 
-  screens_agree(a.round, b.round, id, false, now)
+  // Taking orders apart from the other commands keeps each search short.
+  if is_order(command) {
+    own_order_keeps_secrets(a, b, id, command, now)
+  } else {
+    own_look_or_talk_keeps_secrets(a, b, id, command, now)
+  }
+}
+
+spec fn answer_alike(a: Answer, b: Answer, id: ClientId) -> Bool {
+  match (a, b) {
+    (:obeyed(one), :obeyed(other)) => are_alike(one, other, id)
+    (:refused(one), :refused(other)) => one == other
+    else => false
+  }
+}
+
+proof fn own_order_keeps_secrets(
+  a: Sent,
+  b: Sent,
+  id: ClientId,
+  command: GameCommand,
+  now: MonotonicTime,
+) {
+  require are_alike(a, b, id), is_order(command)
+  claim if a.after_command(id, command, now) returns x
+      and b.after_command(id, command, now) returns y {
+    answer_alike(x, y, id)
+  }
+
+  order_is_sealed(a, id, command, now)
+  order_is_sealed(b, id, command, now)
   if a.after_command(id, command, now) returns :obeyed(x)
       and b.after_command(id, command, now) returns :obeyed(y) {
     prove look_alike(x.round, y.round, id)
     waits_agree(x.round, y.round, id, x.round.rowers.size)
   }
+}
+
+proof fn own_look_or_talk_keeps_secrets(
+  a: Sent,
+  b: Sent,
+  id: ClientId,
+  command: GameCommand,
+  now: MonotonicTime,
+) {
+  require are_alike(a, b, id), command is :look | :crew(_)
+  claim if a.after_command(id, command, now) returns x
+      and b.after_command(id, command, now) returns y {
+    answer_alike(x, y, id)
+  }
+
+  screens_agree(a.round, b.round, id, false, now)
+  prove a.round.crew() == b.round.crew()
 }
 
 pub spec fn is_order(command: GameCommand) -> Bool {
