@@ -105,7 +105,7 @@ spec fn is_legal(chart: Lake, from: Square, order: Order, speed: Int) -> Bool {
   order.steps.size <= speed and destination(chart, from, order.steps) is not none
 }
 
-spec fn is_plan_for(plan: Plan?, chart: Lake, from: Square, order: Order) -> Bool {
+pub spec fn is_plan_for(plan: Plan?, chart: Lake, from: Square, order: Order) -> Bool {
   plan is some(next)
     and next.to == destination(chart, from, order.steps)
     and next.acts == order.acts
@@ -277,7 +277,7 @@ pub fn Game.play_turn(edit self) {
   listen(edit @water, @boats, turn)
 }
 
-spec fn has_obeyed(before: Boat, after: Boat) -> Bool {
+pub spec fn has_obeyed(before: Boat, after: Boat) -> Bool {
   after.square == (before.plan?.to else before.square)
     and after.hooks == before.hooks - (if before.plan?.acts == true { 1 } else { 0 })
     and after.plan is none

@@ -1,5 +1,5 @@
 // A game with its players: who moves which piece, and who is told what.
-part secrecy/round
+part secrecy/computers, secrecy/round
 
 import random
 import ./command { GameCommand, Refusal, refusal }
@@ -260,17 +260,55 @@ pub fn Round.play_turn(edit self, edit mail: List<Letter>, now: MonotonicTime) {
   mail.append(@reports(late, now))
 }
 
+// Every computer chooses from the round as it was before any of them gave an order.
 fn Round.order_computers(edit self) {
+  spec was = old @played
+  claim identical(self, Round { ..old self, played: @played })
+  claim identical(@played.water, was.water)
+    and @played.turn == was.turn
+    and @played.bell == was.bell
+  claim @played.casts == was.casts and @played.scenes == was.scenes
+  claim if @bell is :computer(_) {
+    (old self).computer_bell_order() returns _
+      and game.is_plan_for(
+        @played.bell_plan,
+        was.water.chart,
+        was.bell,
+        (old self).computer_bell_order(),
+      )
+  } else {
+    @played.bell_plan == was.bell_plan
+  }
+
+  claim every number in 0..@rowers.size { has_its_order(old self, number, @played.boats[number]) }
+
+  before = copy self
   if @bell is :computer(_) {
-    @played.order_bell(@computer_bell_order()) catch _ { panic("a computer's order is legal") }
+    @played.order_bell(before.computer_bell_order()) catch _ {
+      panic("a computer's order is legal")
+    }
   }
 
   for number, rower in @rowers {
     if rower is :person(_) { continue }
-    @played.order_boat(number, @computer_boat_order(number)) catch _ {
+    @played.order_boat(number, before.computer_boat_order(number)) catch _ {
       panic("a computer's order is legal")
     }
   }
+}
+
+spec fn has_its_order(before: Round, number: Int, boat: game.Boat) -> Bool {
+  was = before.played.boats[number]
+  if before.rowers[number] is :person(_) { return boat == was }
+  boat.square == was.square
+    and boat.hooks == was.hooks
+    and before.computer_boat_order(number) returns _
+    and game.is_plan_for(
+      boat.plan,
+      before.played.water.chart,
+      was.square,
+      before.computer_boat_order(number),
+    )
 }
 
 fn Round.computer_bell_order(self) -> Order {

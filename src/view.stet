@@ -85,3 +85,23 @@ pub proof fn hides_the_bell(a: Game, b: Game, boat: Int) {
 
   water.hides_the_order(a.water, b.water, boat)
 }
+
+// Whether two games differ at most in everyone's plans, in what the boats have heard and in where
+// the pieces were in earlier turns.
+pub spec fn look_alike_to_bell(a: Game, b: Game) -> Bool {
+  a.water.chart == b.water.chart
+    and a.turn == b.turn
+    and a.bell == b.bell
+    and a.water.tolls == b.water.tolls
+    and a.casts == b.casts
+    and a.boats.size == b.boats.size
+    and every number in 0..a.boats.size {
+      a.boats[number].square == b.boats[number].square
+        and a.boats[number].hooks == b.boats[number].hooks
+    }
+}
+
+pub proof fn hides_the_orders(a: Game, b: Game) {
+  require look_alike_to_bell(a, b)
+  claim from_bell(a) == from_bell(b)
+}
