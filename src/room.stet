@@ -35,6 +35,14 @@ pub fn Room.join(edit self, edit mail: List<Letter>, id: ClientId, name: Name) {
     fails Refusal { reason: "A game is under way in that room." }
   }
 
+  // A refused join removes nobody, and no join removes anyone but a computer boat.
+  claim if fails { identical(self, old self) and mail == old mail }
+  claim if succeeds {
+    every player in old @players {
+      @players.has(player) or player is :computer(Computer { side: :boat, .. })
+    }
+  }
+
   if @phase is :playing(_) { fail refusal("A game is under way in that room.") }
   var replaced: Int? = none
   if @players.size >= max_players {
@@ -57,6 +65,10 @@ table hint(people: Int, is_bell_taken: Bool) -> Str? {
 
 // The seat of the computer boat that has the highest number.
 fn Room.last_computer_boat(self) -> Int? {
+  claim if result is some(seat) {
+    0 <= seat < @players.size and @players[seat] is :computer(Computer { side: :boat, .. })
+  }
+
   var found: Int? = none, highest = 0
   for seat, player in @players {
     if player is :computer(computer) and computer.side is :boat and computer.number > highest {
@@ -134,6 +146,8 @@ fn Room.refuse_if_bell_is_taken(self) {
 }
 
 fn Room.seat_computer(edit self, edit mail: List<Letter>, side: Side) {
+  claim identical(self, Room { ..old self, players: @players })
+
   @refuse_during_game()
   if side is :bell { @refuse_if_bell_is_taken() }
   if @players.size >= max_players { fail refusal("That room is full.") }
@@ -146,6 +160,9 @@ fn Room.seat_computer(edit self, edit mail: List<Letter>, side: Side) {
 }
 
 fn Room.dismiss(edit self, edit mail: List<Letter>, name: Str) {
+  claim identical(self, Room { ..old self, players: @players })
+  claim every player in old @players { @players.has(player) or player is :computer(_) }
+
   @refuse_during_game()
   seat = @players.find_where(player => player is :computer(_) and player.name() == name)
     else fail refusal("No computer player here has that name.")
