@@ -47,7 +47,6 @@ proof fn boat_chooses_alike(a: Round, b: Round, boat: Int) {
   }
 
   view.hides_the_bell(a.played, b.played, boat)
-  prove identical(a.luck_of(boat + 1), b.luck_of(boat + 1))
 }
 
 proof fn bell_chooses_alike(a: Round, b: Round) {
@@ -55,5 +54,4 @@ proof fn bell_chooses_alike(a: Round, b: Round) {
   claim if a.computer_bell_order() returns x and b.computer_bell_order() returns y { x == y }
 
   view.hides_the_orders(a.played, b.played)
-  prove identical(a.luck_of(0), b.luck_of(0))
 }

@@ -207,6 +207,8 @@ pub fn command_keeps_secrets(
     x = a.after_command(sender, :in_game(one), now)
     y = b.after_command(sender, :in_game(other), now)
     prove a.after_play(sender, one, now) returns _ and identical(x, a.after_play(sender, one, now))
+
+    // The same goes for the other room.
     prove b.after_play(sender, other, now) returns _
       and identical(y, b.after_play(sender, other, now))
     return proof_only(answer_alike(x, y, id, sender))
