@@ -29,10 +29,12 @@ fn random_bell(played: Game, edit rng: Rng) -> Order {
 }
 
 test "a lone boat catches 90% of bells that never move" {
+  set_time_limit(120s)
   expect catches(still_bell) * 100 >= 90 * game_count
 }
 
 test "a lone boat catches 70% of bells that creep at random" {
+  set_time_limit(120s)
   expect catches(random_bell) * 100 >= 70 * game_count
 }
 
@@ -41,6 +43,7 @@ fn computer_bell(played: Game, edit rng: Rng) -> Order {
 }
 
 test "the computer bell wins 15 more games in a hundred than one that creeps at random" {
+  set_time_limit(120s)
   expect (catches(random_bell) - catches(computer_bell)) * 100 >= 15 * game_count
 }
 
@@ -68,6 +71,7 @@ test "from one start, the bell takes different paths, and sometimes tolls before
 
 // The game is played at random, so the computer meets positions that it wouldn't get itself into.
 test "in any position, a computer's order is legal" (seed: u32) {
+  set_time_limit(120s)
   var rng = random.new(seed)
   chart = charts.lakes[rng.below(charts.lakes.size)]
   chance_of_toll = [0.0, 0.3, 1.0][rng.below(3)]

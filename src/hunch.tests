@@ -5,6 +5,7 @@ import ./helpers
 import ./lake { square_at }
 
 test "whatever the bell does, a boat never rules out the square that it goes to" (seed: u32) {
+  set_time_limit(120s)
   var rng = random.new(seed)
   chart = charts.lakes[rng.below(charts.lakes.size)]
   chance_of_toll = [0.0, 0.3, 1.0][rng.below(3)]

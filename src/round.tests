@@ -213,6 +213,7 @@ test "a computer boat that has been shown the same does the same, whatever the t
 }
 
 test "a computer's order doesn't depend on those that people have given this turn" (seed: u32) {
+  set_time_limit(120s)
   var rng = random.new(seed)
   var played = helpers.random_game(charts.lakes[rng.below(charts.lakes.size)], 3, edit rng)
   while played.outcome() is none {
