@@ -4,7 +4,8 @@ A hidden-movement game for two to five players, served over TCP. One player is a
 creeps along the lake bed and has to toll every few turns. The others row boats, listen, and drop
 grappling hooks. Sound is slow: it bends around islands and lags in weed, so a boat hears only where
 the bell was, and an old toll can arrive after a newer one. When the game ends, the server replays
-the bell's path with its spreading rings.
+the bell's path with its spreading rings. The computer can play either side, so one person is
+enough.
 
 ## Playing
 
@@ -49,6 +50,29 @@ overtaken it:
 There are no accounts, nothing is saved and the connection isn't encrypted, so anyone who can reach
 the port and knows a room's name can join it between games.
 
+## Computer players
+Between games, `bot bell` or `bot boat` seats a computer player, and `dismiss bot-1` removes one. To
+hunt alone, type `join mere ann`, `bot bell` and `start`.
+
+A computer boat works out where the bell could be from its own hearings and everyone's hooks. It
+rows there, and hooks once a catch is likely enough. A computer bell keeps away from the boats,
+favors weed and open water, and sometimes tolls early when no boat is near.
+
+These are a lone computer boat's results in the games of src/computer.tests, which are 200 on each
+lake against each bell:
+
+| The bell | Caught, of 600 | The bell wins |
+|-|-|-|
+| never moves | 600 (100%) | 0% |
+| creeps a random step every turn | 589 (98%) | 2% |
+| is the computer | 311 (52%) | 48% |
+
+In test/run.stet, a hundred rooms with four computer boats each give their orders at the same
+moment. In three runs on a four-core machine, the last room's news came within 36 to 55 ms. Those
+games end early, and a boat has the most to think about in turn 24. Timed by themselves in that turn
+of 6,000 random games, four boats took 1.1 ms on average and 3.5 ms at worst, which would be 0.35 s
+for a hundred rooms.
+
 ## What's proved
 The proofs of sound and play are about the game's own record. That a player's order reaches their
 own piece, and that what they're told matches the record, are only tested. No proof says anything of
@@ -70,13 +94,15 @@ a call that panics. The rules' numbers are those in NOTES.md.
   tolls, which toll gave which hearing, what the other boats hear or what orders the others have
   given.
 - That's proved of the opening screen, and of each command, departure and turn after it, for any
-  number of boats. It supposes that the players say the same things, and give their orders and leave
-  at the same moments, since a boat is told whom the turn is waiting for.
+  number of boats, with or without computers. It supposes that the people say the same things, and
+  give their orders and leave at the same moments, since a boat is told whom the turn is waiting
+  for.
 - A replay is only made of a game that has ended.
 
 This stops at the room's letters. Delivering each to the right connection, and a refusal only to its
 sender, is only tested. A boat can still learn something from how long a reply takes, from a turn
-that the bell lets run out, and by reasoning from a hearing's beat and side (see NOTES.md).
+that the bell lets run out, and by reasoning from a hearing's beat and side (see NOTES.md), or from
+where the other boats row.
 
 **Play (rules 5 and 6)**
 - The bell starts on water, at least five squares from every boat. The boats share six hooks evenly,
@@ -94,23 +120,36 @@ That the right winner is announced is only tested.
 
 **Time (rule 7)**
 - Whenever a room is asked to advance a game that isn't over, it plays the turn exactly if time is
-  up or everyone who's still there has given an order. No command or departure puts off the
-  deadline.
+  up or every person who's still there has given an order. So it never waits for a computer. No
+  command or departure puts off the deadline.
 
 That it's asked when the last order comes in, and when time is up, is only tested.
+
+**Computers (rules 8 and 9)**
+- Take two games in which the boats have moved alike, their hooks have had the same luck, and a
+  computer boat has heard the same. Given the same dice, it rows to the same square in
+  both, and hooks in both or neither. It makes no difference where the bell is, which toll gave
+  which hearing, what the other boats have heard or what orders anyone has given.
+- Given the same dice, a computer bell creeps and tolls alike in two games that differ only in the
+  orders that the boats have given this turn, and in what they have heard.
+- A computer's orders go through the same game as a person's, so all of the above holds with
+  computers. A person's piece still does just as they ordered.
+- Seating or dismissing a computer leaves the replay as it was. No person is dismissed, a join
+  removes nobody but a computer boat, and a refused join changes nothing.
 
 ## What's only tested
 Besides those above:
 - The three charts, the drawing of lots, the maps and wording that players see, and the replay.
 - Reading and parsing commands, and joining and leaving rooms.
+- How well computers play, how they're numbered, and which one a person replaces.
 - Keeping the boats' orders and the crew's talk from the bell.
 - Players who act at once, drop their connection, flood the server or stop reading. test/run.stet
   plays a hundred full games at once on the built server.
 
 ## What's checked at run time
 Some indexes and lookups, such as that a player is in their room's game, and that a lake has a dock
-for each boat and a place for the bell. If one fails, the change is dropped and nothing of it is
-sent.
+for each boat and a place for the bell. That a computer's order is legal is checked on every call,
+and tested in random games. If a check fails, the change is dropped and nothing of it is sent.
 
 ## The code
 | In src/ | |
@@ -119,6 +158,7 @@ sent.
 | sound, water | the quickest paths, and which boat has heard which toll |
 | game | orders, turns, hooks and who wins |
 | view, screen, picture, replay | what each side may know, and how it's drawn |
-| round, playback, room | a game, a replay and a room with their players |
-| secrecy/ | the proofs that a round and a room tell a boat nothing hidden |
+| atlas, hunch, computer | each lake's routes, where a boat should think the bell is, and a computer's orders |
+| player, round, playback, room | people and computers, and a game, a replay and a room with their players |
+| secrecy/ | the proofs that a boat is told nothing hidden, and that a computer uses nothing hidden |
 | command, talk, state, main | the protocol, a connection, what connections share, and startup |
