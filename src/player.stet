@@ -19,8 +19,18 @@ pub fn Player.name(self) -> Text {
   }
 }
 
-pub fn Player.is_client(self, id: ClientId) -> Bool { self is :person(person) and person.id == id }
+pub fn Player.is_client(self, id: ClientId) -> Bool {
+  // The proofs of secrecy find a person's boat by this, so a slip here would leave them empty.
+  claim result == match self {
+    :person(person) => person.id == id
+    :computer(_) => false
+  }
+
+  self is :person(person) and person.id == id
+}
 
 pub fn people_among(players: [Player]) -> List<Person> {
+  claim every person: Person { result.has(person) == players.has(:person(person)) }
+
   players.filter_map(player => if player is :person(person) { person } else { none })
 }
