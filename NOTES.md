@@ -1,7 +1,10 @@
 # Notes
 
 ## Open questions
-None.
+- Should a boat be able to read everyone's log during a game? The ticket for `log` says that it shows
+  any player's, but the bell's squares and tolls, and another boat's hearings, would break rule 4.
+  The ticket doesn't name that rule, so it stands, and those are held back until the game is over
+  (see Logs, below).
 
 ## Rules that must always hold
 1. My boat never hears the same toll twice.
@@ -17,6 +20,10 @@ None.
 8. A computer never cheats. Nothing that's hidden from its seat affects its orders, including the
    orders that others have given this turn.
 9. Every rule that holds among people holds with computers in the game, and my boat is told no more.
+10. A log never says anything untrue. It agrees with the news that was sent at the time, and with
+    the replay.
+11. Asking for a log changes nothing. It isn't an order, it leaves my order as it was, and it
+    doesn't stop a replay.
 
 ## Other rules
 The `rules` command gives the game's numbers. Besides those:
@@ -80,3 +87,16 @@ Computer players:
   It sometimes tolls before it's due, and doesn't always play alike from the same start.
 - With a hundred rooms playing at once, each with four computer boats, a turn's news comes within a
   second of the person's order.
+
+Logs:
+- `log NAME` is about the room's game under way, or else its last one. It finds whoever had that
+  name in the game, even if they have left or been dismissed. A bare `log` means the name that I
+  have now. Only the person who asked is sent the answer.
+- It has a line for turn 0 and for each turn that has been played, with the square where the player
+  ended it. A boat's line adds its hook's result, and then its hearings in the order of the news.
+  The bell's adds whether it tolled, by choice or not.
+- A boat whose player has left lies still and goes on hearing, as in the replay.
+- During a game, a boat is refused the bell's log. It gets another boat's squares and hooks, but not
+  its hearings. From turn 1, a last line says that they're hidden, whether or not there are any.
+- The bell can read every log in full during a game, including what the boats have heard. Once the
+  game is over, so can anyone in the room.
