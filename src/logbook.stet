@@ -1,0 +1,59 @@
+// What one player did in a game, with a line for each turn. `bell` is the name of the bell's
+// player, and `rowers` has the name of each boat's.
+import ./command { refusal }
+import ./game { Bite, Game, beats_per_turn }
+import ./lake { Square, square_name }
+import ./screen { clock }
+import ./view { BoatView }
+
+// A log with nothing held back.
+pub fn in_full(played: Game, bell: Str, rowers: [Text], name: Str) -> Text {
+  if name == bell { return of_bell(played, name) }
+  boat = boat_named(rowers, name)
+  of_boat(view.from_boat(played, boat), boat, name)
+}
+
+fn boat_named(rowers: [Text], name: Str) -> Int {
+  rowers.find_where(rower => rower == name)
+    else fail refusal("Nobody of that name played in this game.")
+}
+
+fn of_bell(played: Game, name: Str) -> Text {
+  var text = heading(name)
+  for turn, scene in played.scenes {
+    text.add(new_line(turn, scene.bell))
+    if played.water.tolls.any(toll => toll.struck_at == game.first_beat(turn)) {
+      text.add(" Tolled.")
+    }
+  }
+
+  text
+}
+
+fn of_boat(seen: BoatView, boat: Int, name: Str) -> Text {
+  var text = heading(name)
+  for turn, square in seen.track {
+    text.add(new_line(turn, square))
+    for cast in seen.surface.casts {
+      if cast.turn == turn and cast.boat == boat { text.add(" Hook: {verdict(cast.bite)}.") }
+    }
+
+    for hearing in seen.hearings {
+      if hearing.at / beats_per_turn == turn {
+        text.add(" Heard {clock(hearing.at)} from the {hearing.from.title}.")
+      }
+    }
+  }
+
+  text
+}
+
+fn heading(name: Str) -> Text { "== Log of {name} ==" }
+
+fn new_line(turn: Int, square: Square) -> Text { "\nTurn {turn}: {square_name(square)}." }
+
+table verdict(bite: Bite) -> Str {
+  :caught   => "bites"
+  :trembles => "trembles"
+  :nothing  => "mud"
+}
