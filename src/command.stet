@@ -20,6 +20,7 @@ pub type RoomCommand =
   | in_game(GameCommand)
   | replay(turn: Int?)
   | stop
+  | log(name: Text?)
 
 pub type GameCommand = look | crew(Text) | wait | bell_order(Order) | boat_order(Order)
 
@@ -42,6 +43,7 @@ pub const help = """
   wait              stay where you are this turn
   replay [TURN]     watch the last game again, or see one turn of it
   stop              stop the replay
+  log [NAME]        list a player's turns in this game or the last, or your own
   look, who         show the lake, or the players in your room
   say TEXT          talk to everyone in the room
   crew TEXT         talk to the other boats only
@@ -103,6 +105,9 @@ pub fn parse(line: [u8]) -> Command {
     ["replay"] => :in_room(:replay(none))
     ["replay", turn] => :in_room(:replay(turn.to_int() else fail refusal("Type: replay [TURN]")))
     ["stop"] => :in_room(:stop)
+    ["log"] => :in_room(:log(none))
+    ["log", name] => :in_room(:log(name))
+    ["log", ..] => fail refusal("Type: log [NAME]")
     else => :in_room(:in_game(parse_game_command(words, message)))
   }
 }

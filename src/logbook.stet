@@ -13,6 +13,20 @@ pub fn in_full(played: Game, bell: Str, rowers: [Text], name: Str) -> Text {
   of_boat(view.from_boat(played, boat), boat, name)
 }
 
+// What the boat `reader` may see of a log while the game is under way (rule 4 in NOTES.md).
+pub fn for_boat(played: Game, reader: Int, bell: Str, rowers: [Text], name: Str) -> Text {
+  if name == bell {
+    fail refusal("The bell's log is hidden until the game is over.")
+  }
+
+  boat = boat_named(rowers, name)
+  if boat == reader { return of_boat(view.from_boat(played, boat), boat, name) }
+
+  // Without this note, the log would seem to say that the boat has heard nothing.
+  note = if played.turn == 0 { "" } else { "\nWhat {name} heard is hidden until the game is over." }
+  of_boat(view.without_hearings(played, boat), boat, name) + note
+}
+
 fn boat_named(rowers: [Text], name: Str) -> Int {
   rowers.find_where(rower => rower == name)
     else fail refusal("Nobody of that name played in this game.")

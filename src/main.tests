@@ -569,7 +569,9 @@ test "the rules and the help can be read before joining" with scenarios {
     expect send("ann", "rules").contains("One player is a sunken bell")
     help = send("ann", "help")
     expect help.starts_with("join ROOM NAME")
-    expect ["bot bell", "bot boat", "dismiss NAME"].all(line => help.contains("\n{line} "))
+    expect ["bot bell", "bot boat", "dismiss NAME", "log [NAME]"].all(
+      line => help.contains("\n{line} ")
+    )
   })
 }
 
@@ -753,5 +755,184 @@ test "when people join and seat computers at once, every person gets a seat" wit
     _ = receive("ann")
     names = send("ann", "who").trim_prefix("Here: ").trim_suffix(".\n").split_text(", ").list()
     expect names.sorted() == ["ann", "bob", "bot-1", "cat", "dan"]
+  })
+}
+
+const nobody = "! Nobody of that name played in this game.\n"
+
+// Starts a game on stillwater, with ann as the bell at P4, bob at K1 and cat at U7.
+fn start_logged_game() {
+  gather("mere", ["ann", "bob", "cat"])
+  _ = send("ann", "bell")
+  for lot in [0, 1, 22] { Random.below.answer_next(lot) }  // two docks, and a hiding place
+  opening = send("ann", "start stillwater")
+  expect ["you, at P4", "bob at K1", "cat at U7"].all(piece => opening.contains(piece))
+  for player in ["bob", "cat"] { _ = receive(player) }
+}
+
+const logged_orders = [
+  ["wait", "row s s", "wait"],
+  ["creep w", "hook", "hook"],
+  ["creep w", "wait", "wait"],
+  ["creep w", "hook", "wait"],
+  ["toll w", "wait", "wait"],
+  ["creep s", "hook s", "wait"],
+]
+
+// Plays that game up to the end of a turn, and leaves nothing to read. The boats win in turn 6.
+fn play_logged_game(turns: Int) {
+  start_logged_game()
+  players = ["ann", "bob", "cat"]
+  for orders in logged_orders[..turns] {
+    for seat, player in players { _ = send(player, orders[seat]) }
+  }
+
+  for player in players { _ = receive(player) }
+}
+
+const bobs_log = """
+  == Log of bob ==
+  Turn 0: K1.
+  Turn 1: K3.
+  Turn 2: K3. Hook: mud.
+  Turn 3: K3.
+  Turn 4: K3. Hook: trembles. Heard 4.7 from the east.
+  Turn 5: K3. Heard 5.4 from the south-east.
+  """
+
+const anns_log = """
+  == Log of ann ==
+  Turn 0: P4.
+  Turn 1: P4. Tolled.
+  Turn 2: O4.
+  Turn 3: N4.
+  Turn 4: M4. Tolled.
+  Turn 5: L4. Tolled.
+  """
+
+test "a log goes only to whoever asked, and neither is nor alters an order" with scenarios {
+  with_server(() => {
+    start_logged_game()
+    _ = send("bob", "row s s")
+    expect send("bob", "log") == "== Log of bob ==\nTurn 0: K1.\n"
+    expect receive("ann") == "" and receive("cat") == ""
+    _ = send("ann", "wait")
+    expect send("cat", "log") == "== Log of cat ==\nTurn 0: U7.\n"
+    expect receive("ann") == "" and receive("bob") == ""
+    news = send("cat", "wait")
+    expect news.contains("== Turn 1 ==") and news.contains("bob at K3")
+  })
+}
+
+test "during a game, a player reads their own log, and the bell reads anyone's" with scenarios {
+  with_server(() => {
+    play_logged_game(5)
+    for line in ["log", "LOG Bob"] { expect send("bob", line) == "{bobs_log}\n" }
+    expect send("ann", "log") == "{anns_log}\n"
+    expect send("ann", "log bob") == "{bobs_log}\n"
+    for player in ["ann", "bob"] { expect send(player, "log zed") == nobody }
+  })
+}
+
+test "during a game, a boat can't read the bell's log, or another boat's hearings" with scenarios {
+  with_server(() => {
+    play_logged_game(5)
+    expect send("cat", "log ann") == "! The bell's log is hidden until the game is over.\n"
+    expect send("cat", "log bob") == """
+      == Log of bob ==
+      Turn 0: K1.
+      Turn 1: K3.
+      Turn 2: K3. Hook: mud.
+      Turn 3: K3.
+      Turn 4: K3. Hook: trembles.
+      Turn 5: K3.
+      What bob heard is hidden until the game is over.
+
+      """
+
+    // Cat has heard nothing, and that's hidden too, even once she has left.
+    cats_log = send("bob", "log cat")
+    expect cats_log.ends_with("Turn 5: U7.\nWhat cat heard is hidden until the game is over.\n")
+    _ = send("cat", "leave")
+    expect send("bob", "log cat") == "cat leaves.\n{cats_log}"
+  })
+}
+
+test "before the first turn, a boat has no hearings to hide, but the bell has its place"
+    with scenarios {
+  with_server(() => {
+    start_logged_game()
+    expect send("cat", "log bob") == "== Log of bob ==\nTurn 0: K1.\n"
+    expect send("cat", "log ann") == "! The bell's log is hidden until the game is over.\n"
+  })
+}
+
+test "once the game is over, a boat reads every log in full, and its replay goes on"
+    with scenarios {
+  with_server(() => {
+    play_logged_game(6)
+    var seen = ""
+    for (name, log) in [
+      ("bob", "{bobs_log}\nTurn 6: K4. Hook: bites. Heard 6.5 from the east.\n"),
+      ("ann", "{anns_log}\nTurn 6: L5.\n"),
+    ] {
+      expect send("cat", "log {name}") == log
+      wait(2s)
+      seen += receive("cat")
+    }
+
+    wait(20s)
+    seen += receive("cat")
+    expect seen.count("== Replay") == 7 and seen.contains("The replay is over.")
+  })
+}
+
+test "a log outlasts its player, until the next game starts" with scenarios {
+  with_server(() => {
+    play_logged_game(6)
+    _ = send("cat", "leave")
+    gather("mere", ["dan"])
+    expect send("dan", "log") == nobody
+    cats_log = send("dan", "log cat")
+    lines = cats_log.lines()
+    expect lines.size == 8
+      and lines[0] == "== Log of cat =="
+      and lines[3] == "Turn 2: U7. Hook: mud."
+    expect lines[7] == "Turn 6: U7. Heard 6.4 from the west. Heard 6.9 from the west."
+
+    _ = send("dan", "start")
+    expect send("dan", "log").lines().map(line => line.cut(':').0).join("|")
+      == "== Log of dan ==|Turn 0"
+    expect send("dan", "log cat") == nobody
+  })
+}
+
+test "a mistake in asking for a log is explained" with scenarios {
+  with_server(() => {
+    _ = receive("ann")
+    expect send("ann", "log") == "! You aren't in a room. Type: join ROOM NAME\n"
+    gather("mere", ["ann"])
+    for line in ["log", "log zed"] {
+      expect send("ann", line) == "! There's no log until a game has begun.\n"
+    }
+
+    expect send("ann", "log ann bob") == "! Type: log [NAME]\n"
+  })
+}
+
+test "a computer bell's log agrees with the replay, even once it's dismissed" with scenarios {
+  with_server(() => {
+    gather_computers(["bell"])
+    _ = send("ann", "start")
+    expect wait_out_game().contains("Dawn breaks")
+    _ = send("ann", "dismiss bot-1")
+    log = send("ann", "log bot-1")
+    lines = List.filled_by(25, turn => {
+      frame = send("ann", "replay {turn}")
+      place = square_name(square_after(frame, "@ the bell, at "))
+      "Turn {turn}: {place}.{if frame.contains("The bell strikes") { " Tolled." } else { "" }}\n"
+    })
+
+    expect log == "== Log of bot-1 ==\n{lines.join("")}"
   })
 }

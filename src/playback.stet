@@ -1,6 +1,7 @@
 // Shows a finished game to the players of a room, a frame at a time. Each watches separately.
 import ./command { refusal }
 import ./game { Turn }
+import ./logbook
 import ./player { ClientId }
 import ./replay { Recording }
 import ./room { Letter }
@@ -29,6 +30,10 @@ pub fn Playback.show(edit self, edit mail: List<Letter>, id: ClientId, turn: Int
   if turn < 0 or turn > last { fail refusal("The replay has turns 0 to {last}.") }
   @stop(id)
   mail.push(Letter { to: id, text: @recording.frame(turn) })
+}
+
+pub fn Playback.log(self, name: Str) -> Text {
+  logbook.in_full(@recording.played, @recording.bell, @recording.rowers, name)
 }
 
 pub fn Playback.is_due(self, now: MonotonicTime) -> Bool {

@@ -5,7 +5,7 @@ import ./picture
 import ./screen { clock }
 import ./water { Arrival, Water }
 
-pub data Recording { played: Game, rowers: List<Text> }
+pub data Recording { played: Game, bell: Text, rowers: List<Text> }
 
 pub fn Recording.frame(self, turn: Turn) -> Text {
   require turn <= @played.turn

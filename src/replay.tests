@@ -13,7 +13,7 @@ fn escape() -> Recording {
   }
 
   for _ in 0..4 { played.play_turn() }
-  Recording { played, rowers: ["ann"] }
+  Recording { played, bell: "bob", rowers: ["ann"] }
 }
 
 test "a frame shows the path so far, and each ring by its toll" {
@@ -49,7 +49,7 @@ test "any game replays in full, with each hearing once, and fits in 80 columns" 
     played.play_turn()
   }
 
-  recording = Recording { played, rowers: List.filled(4, "w".repeat(16)) }
+  recording = Recording { played, bell: "bob", rowers: List.filled(4, "w".repeat(16)) }
   frames = List.filled_by(played.turn + 1, turn => recording.frame(turn)).join("\n")
   expect frames.count(" hears toll ") == played.water.arrivals.size
   expect frames.count(" strikes toll ") == played.water.tolls.size

@@ -124,6 +124,7 @@ pub fn Room.obey(
     :in_game(what) => @play(edit mail, id, what, now)
     :replay(turn) => @replay(edit mail, id, turn, now)
     :stop => @stop_replay(edit mail, id)
+    :log(name) => mail.push(Letter { to: id, text: @log(id, name else sender.name) })
   }
 }
 
@@ -287,6 +288,14 @@ fn Room.stop_replay(edit self, edit mail: List<Letter>, id: ClientId) {
   :finished(showing) = edit @phase else fail refusal("There's no replay to stop.")
   showing.stop(id)
   mail.push(Letter { to: id, text: "The replay is stopped." })
+}
+
+fn Room.log(self, id: ClientId, name: Str) -> Text {
+  match @phase {
+    :gathering => fail refusal("There's no log until a game has begun.")
+    :playing(current) => current.log(id, name)
+    :finished(showing) => showing.log(name)
+  }
 }
 
 fn Room.seat_of(self, id: ClientId) -> Int {

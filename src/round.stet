@@ -6,6 +6,7 @@ import ./command { GameCommand, Refusal, refusal }
 import ./computer
 import ./game { Game, IllegalOrder, Order, Outcome, Plan }
 import ./lake { Lake, Square, area, square_name }
+import ./logbook
 import ./player { ClientId, Person, Player, people_among }
 import ./replay { Recording }
 import ./room { Letter }
@@ -123,6 +124,16 @@ fn Round.prompt(self, id: ClientId, now: MonotonicTime) -> Text {
     map = screen.bell_map(@played, @rower_names())
     duty = if @played.must_toll() { " You will toll, whichever you choose." } else { "" }
     "{map}\n{turn} You are the bell: creep, toll or wait?{duty}"
+  }
+}
+
+// As much of the log of `name` as this player may read. Nothing that has been played is kept from
+// the bell.
+pub fn Round.log(self, id: ClientId, name: Str) -> Text {
+  if @boat_of(id) is some(boat) {
+    logbook.for_boat(@played, boat, @bell.name(), @rower_names(), name)
+  } else {
+    logbook.in_full(@played, @bell.name(), @rower_names(), name)
   }
 }
 
@@ -368,7 +379,7 @@ pub fn Round.recording(self) -> Recording {
   proved require @ending() is not none  // It gives everything away.
   require @ending() is not none
 
-  Recording { played: @played, rowers: @rower_names() }
+  Recording { played: @played, bell: @bell.name(), rowers: @rower_names() }
 }
 
 table announce(outcome: Outcome) -> Str {

@@ -46,7 +46,7 @@ pub fn boat_map(seen: BoatView, rowers: [Text]) -> Text {
   drawing.beside(panel)
 }
 
-// The bell isn't told what the boats have heard, though it can work that out from its rings.
+// The bell's news leaves out what the boats have heard, though its rings and their logs show that.
 pub fn bell_news(played: Game, rowers: [Text]) -> List<Text> {
   has_tolled = played.water.tolls.last()?.struck_at == game.first_beat(played.turn)
   own = if has_tolled { "You toll at {square_name(played.bell)}." } else { "You keep silent." }

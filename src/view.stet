@@ -36,6 +36,11 @@ pub fn from_boat(played: Game, boat: Int) -> BoatView {
   }
 }
 
+// What the other boats know of this one.
+pub fn without_hearings(played: Game, boat: Int) -> BoatView {
+  BoatView { surface: surface(played), track: track(played, boat), hearings: [] }
+}
+
 pub fn from_bell(played: Game) -> BellView {
   BellView { surface: surface(played), square: played.bell }
 }
