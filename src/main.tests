@@ -936,3 +936,53 @@ test "a computer bell's log agrees with the replay, even once it's dismissed" wi
     expect log == "== Log of bot-1 ==\n{lines.join("")}"
   })
 }
+
+// A turn's line in a boat's log, from that turn's frame of the replay and the news that it was
+// sent.
+fn boat_line(player: Str, turn: Int, frame: Str, news: Str) -> Text {
+  var line = "Turn {turn}: {square_name(square_after(frame.cut_text("@ the").0, "{player} at "))}."
+  for hook in after_each(news, "{player} drops a hook at ") {
+    for word in ["mud", "trembles", "bites"] {
+      if hook.contains(word) { line += " Hook: {word}." }
+    }
+  }
+
+  for heard in after_each(news, "You hear a toll at ") { line += " Heard {heard.replace(",", "")}" }
+  line
+}
+
+test "in a full room, every log agrees with the news and the replay" (seed: u32) with scenarios {
+  set_time_limit(120s)
+  with_server(() => {
+    players = ["ann", "bob", "cat", "dan", "eve"]
+    seen = play_at_random(players, seed)
+    frames = List.filled_by(seen[0].count("== Turn") + 1, turn => send("ann", "replay {turn}"))
+    for number, player in players {
+      screens = seen[number].cut_text("The replay begins.").0.split_text("== Turn").list()
+      var log = "== Log of {player} ==\n"
+      for turn, frame in frames {
+        if number == 0 {
+          toll = if screens[turn].contains("You toll at") { " Tolled." } else { "" }
+          log += "Turn {turn}: {square_name(square_after(frame, "@ the bell, at "))}.{toll}\n"
+        } else {
+          log += "{boat_line(player, turn, frame, screens[turn])}\n"
+        }
+      }
+
+      expect send("ann", "log {player}") == log
+    }
+  })
+}
+
+test "players who read their logs as they give their orders each get their own" with scenarios {
+  with_server(() => {
+    players = ["ann", "bob", "cat"]
+    _ = start_game(players)
+    replies = simulate(only: [], () => tasks.map(players, player => send(player, "log\nwait\nlog")))
+    for number, player in players {
+      seen = replies[number] + receive(player)
+      expect seen.count("== Log of") == 2 and seen.count("== Log of {player} ==") == 2
+      expect seen.count("== Turn") == 1 and not seen.cut_text("== Turn").0.contains("Turn 1: ")
+    }
+  })
+}

@@ -53,6 +53,7 @@ fn play_longest_game(port: net.Port, room: Str) {
   }
 
   for turn in 0..=24 { players[0].say("replay {turn}") }
+  for seat in 0..5 { players[0].say("log p{seat}") }
   players[0].say("who")
 
   // The replay may have begun by itself, so this reads from the last showing of its first frame.
@@ -60,6 +61,9 @@ fn play_longest_game(port: net.Port, room: Str) {
   frames = replay.split_text("== Replay, turn 0 of").last() else panic("a split has a part")
   if frames.count(" strikes toll ") != 24 { panic("the replay lost a toll") }
   if heard == 0 or frames.count(" hears toll ") != heard { panic("the replay's hearings differ") }
+  if replay.count("\nTurn ") != 5 * 25 { panic("a log lost a turn") }
+  if replay.count(" Tolled.") != 24 { panic("the bell's log lost a toll") }
+  if replay.count(" Heard ") != heard { panic("the logs' hearings differ") }
 }
 
 // The rooms all give their orders at the same moment. A toll in every turn gives the computers the
