@@ -112,6 +112,17 @@ pub fn Room.obey(
 ) {
   claim keeps_time(old self, self, now)
 
+  // Asking for a log changes nothing, and only whoever asked is answered.
+  claim if command is :log(_) {
+    sent = (old mail).size
+    identical(self, old self)
+      and if succeeds {
+        mail.size == sent + 1 and mail[..sent] == old mail and mail[sent].to == id
+      } else {
+        mail == old mail
+      }
+  }
+
   :person(sender) = @players[@seat_of(id)] else panic("a client is a person")
   match command {
     :who => mail.push(Letter { to: id, text: @roster() })

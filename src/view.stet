@@ -91,6 +91,11 @@ pub proof fn hides_the_bell(a: Game, b: Game, boat: Int) {
   water.hides_the_order(a.water, b.water, boat)
 }
 
+pub proof fn hides_other_hearings(a: Game, b: Game, boat: Int, other: Int) {
+  require 0 <= other < a.boats.size, look_alike(a, b, boat)
+  claim without_hearings(a, other) == without_hearings(b, other)
+}
+
 // Whether two games differ at most in everyone's plans, in what the boats have heard and in where
 // the pieces were in earlier turns.
 pub spec fn look_alike_to_bell(a: Game, b: Game) -> Bool {

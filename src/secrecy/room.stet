@@ -214,7 +214,17 @@ pub fn command_keeps_secrets(
     return proof_only(answer_alike(x, y, id, sender))
   }
 
-  // During a game, the room obeys only `who` and `say`, and neither looks at the game.
+  // A bare `log` asks for the sender's own name, which is the same in both rooms.
+  if first is :log(name)
+      and a.room.phase is :playing(one)
+      and b.room.phase is :playing(other)
+      and a.room.players.find_where(player => player.is_client(sender)) is some(seat)
+      and a.room.players[seat] is :person(person) {
+    proof round.logs_agree(one, other, id, name else person.name)
+  }
+
+  // During a game, the only others that the room obeys are `who` and `say`, and neither looks at
+  // the game.
   prove first == second and first is not :in_game(_)
   x = a.after_command(sender, first, now)
   y = b.after_command(sender, first, now)

@@ -40,6 +40,25 @@ pub proof fn screens_agree(a: Round, b: Round, id: ClientId, was_late: Bool, now
   }
 }
 
+// Whoever's log a boat asks for, it's shown the same or refused in the same words.
+pub proof fn logs_agree(a: Round, b: Round, id: ClientId, name: Str) {
+  require look_alike(a, b, id)
+  claim if a.read_log(id, name) returns x and b.read_log(id, name) returns y { x == y }
+
+  if a.rowers.find_where(rower => rower.is_client(id)) is some(boat) {
+    view.hides_the_bell(a.played, b.played, boat)
+    if a.rower_names().find_where(rower => rower == name) is some(other) {
+      view.hides_other_hearings(a.played, b.played, boat, other)
+    }
+  }
+}
+
+pub type Reading = shown(Text) | refused(Refusal)
+
+pub fn Round.read_log(self, id: ClientId, name: Str) -> Reading {
+  :shown(@log(id, name) catch why { return :refused(why) })
+}
+
 // Starting a game sends these greetings, and nothing else.
 pub proof fn start_keeps_secrets(a: Round, b: Round, id: ClientId, now: MonotonicTime) {
   require look_alike(a, b, id)
