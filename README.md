@@ -47,6 +47,19 @@ overtaken it:
     cat hears toll a at 6.4, from the west.
     cat hears toll b at 6.9, from the west.
 
+`log NAME` lists what a player did in the game under way, or else the last one, and a bare `log`
+lists what you did:
+
+    == Log of bob ==
+    Turn 0: K1.
+    Turn 1: K3.
+    Turn 2: K3. Hook: mud.
+    Turn 3: K3.
+    Turn 4: K3. Hook: trembles. Heard 4.7 from the east.
+
+Until the game is over, a boat can't read the bell's log, and sees another boat's without its
+hearings. The bell can read them all.
+
 There are no accounts, nothing is saved and the connection isn't encrypted, so anyone who can reach
 the port and knows a room's name can join it between games.
 
@@ -94,9 +107,9 @@ a call that panics. The rules' numbers are those in NOTES.md.
   tolls, which toll gave which hearing, what the other boats hear or what orders the others have
   given.
 - That's proved of the opening screen, and of each command, departure and turn after it, for any
-  number of boats, with or without computers. It supposes that the people say the same things, and
-  give their orders and leave at the same moments, since a boat is told whom the turn is waiting
-  for.
+  number of boats, with or without computers. That includes asking for anyone's log. It supposes
+  that the people say the same things, and give their orders and leave at the same moments, since a
+  boat is told whom the turn is waiting for.
 - A replay is only made of a game that has ended.
 
 This stops at the room's letters. Delivering each to the right connection, and a refusal only to its
@@ -137,6 +150,13 @@ That it's asked when the last order comes in, and when time is up, is only teste
 - Seating or dismissing a computer leaves the replay as it was. No person is dismissed, a join
   removes nobody but a computer boat, and a refused join changes nothing.
 
+**Logs (rule 11)**
+- Asking for a log leaves the room as it was, with its orders, its deadline and any replay. The room
+  writes one letter, to whoever asked, or none if it refuses.
+
+What a log says (rule 10), and that it's given when it should be, are only tested. The tests compare
+logs with the news and the replay, in random games.
+
 ## What's only tested
 Besides those above:
 - The three charts, the drawing of lots, the maps and wording that players see, and the replay.
@@ -157,7 +177,7 @@ and tested in random games. If a check fails, the change is dropped and nothing 
 | lake, charts | squares and steps, and the three lakes |
 | sound, water | the quickest paths, and which boat has heard which toll |
 | game | orders, turns, hooks and who wins |
-| view, screen, picture, replay | what each side may know, and how it's drawn |
+| view, screen, picture, replay, logbook | what each side may know, and how it's drawn |
 | atlas, hunch, computer | each lake's routes, where a boat should think the bell is, and a computer's orders |
 | player, round, playback, room | people and computers, and a game, a replay and a room with their players |
 | secrecy/ | the proofs that a boat is told nothing hidden, and that a computer uses nothing hidden |
