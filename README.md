@@ -87,35 +87,35 @@ of 6,000 random games, four boats took 1.1 ms on average and 3.5 ms at worst, wh
 for a hundred rooms.
 
 ## What's proved
-The proofs of sound and play are about the game's own record. That a player's order reaches their
-own piece, and that what they're told matches the record, are only tested. No proof says anything of
-a call that panics. The rules' numbers are those in NOTES.md.
+The rules' numbers are those in NOTES.md. All of the proofs share these limits:
+- They're about the game as the server records it. That your command is passed on to the game
+  unchanged, that your leaving is recorded, and that what you're told matches the record, are only
+  tested. So is sending each message to the right player's connection.
+- They say nothing of a command or turn that fails a check at run time (see below).
 
 **Sound (rules 1 to 3)**
 - Each toll reaches a boat at most once.
-- It never does so sooner than the quickest water path allows, and no later either: a boat hears it
-  on the beat that it gets to the boat's square, or on beat 0 if the boat has just rowed inside its
-  ring. A step takes sound 3 beats, or 4 diagonally, and four times as long if one end is in weed or
-  seven times if both are. No step touches land, even at a corner.
-- It comes from the side that its quickest path does, and never from land, even right under a boat.
+- It comes no sooner than the quickest water path allows, and no later. A boat hears it on the beat
+  that it gets to the boat's square, or on beat 0 if the boat has just rowed inside its ring.
+- A step takes sound 3 beats, or 4 diagonally. It takes four times as long if one end is in weed,
+  and seven times if both are. No step touches land, even at a corner.
+- A toll comes from the side that its quickest path does, and never from land, even right under a
+  boat.
 - A toll starts where the bell is, and no later order or turn alters it.
 
 **Secrets (rule 4)**
-- Take two games in which the boats move alike, their hooks have the same luck, and one boat hears
-  tolls at the same times and from the same sides. Until either game ends, that boat's player is
-  sent the same text in both, including refusals. It makes no difference where the bell is, when it
-  tolls, which toll gave which hearing, what the other boats hear or what orders the others have
-  given.
-- That's proved of the opening screen, and of each command, departure and turn after it, for any
-  number of boats, with or without computers. That includes asking for anyone's log. It supposes
-  that the people say the same things, and give their orders and leave at the same moments, since a
-  boat is told whom the turn is waiting for.
+- Until the game ends, the text that you're sent as a boat depends on nothing but these:
+  - the lake, the players, the time left and your own commands
+  - where the boats have rowed, and their hooks' results
+  - when you heard tolls, and from which sides
+  - what people say, and when they give their orders or leave
+- So it gives away nothing more about where the bell is, when it tolled, which toll you heard, what
+  the other boats heard or what orders the others have given. That goes for every screen, refusal
+  and log, with or without computers.
 - A replay is only made of a game that has ended.
 
-This stops at the room's letters. Delivering each to the right connection, and a refusal only to its
-sender, is only tested. A boat can still learn something from how long a reply takes, from a turn
-that the bell lets run out, and by reasoning from a hearing's beat and side (see NOTES.md), or from
-where the other boats row.
+A boat can still learn something from how long a reply takes, from a turn that the bell lets run
+out, from where the other boats row, and by reasoning from a hearing's beat and side (see NOTES.md).
 
 **Play (rules 5 and 6)**
 - The bell starts on water, at least five squares from every boat. The boats share six hooks evenly,
@@ -124,35 +124,36 @@ where the other boats row.
 - The game takes an order exactly when it's legal, and everyone ends the turn where their latest
   order leads. The bell takes at most one step, and a boat two, or one if it hooks. None crosses
   land.
-- A hook costs its boat one hook. It catches the bell exactly when it's within a square of it, after
-  both have moved, and otherwise trembles exactly when it's within three.
-- The boats win on a catch. Without one, play stops when the hooks run out, after turn 24 or when a
-  side has left.
+- Dropping a hook uses it up. Once everyone has moved, it catches the bell exactly when the bell is
+  within one square, and otherwise trembles exactly when the bell is within three.
+- Play stops on a catch, when the hooks run out, after turn 24 or when a side has left.
 
-That the right winner is announced is only tested.
+Two things here are only tested: that the server keeps a person's order to toll until the turn is
+played, and that it announces the right winner.
 
 **Time (rule 7)**
-- Whenever a room is asked to advance a game that isn't over, it plays the turn exactly if time is
-  up or every person who's still there has given an order. So it never waits for a computer. No
-  command or departure puts off the deadline.
+- Whenever the server checks on a game, it plays the turn exactly if time is up or every person
+  who's still there has given an order. It never waits for a computer.
+- No command or departure puts off a turn's deadline.
 
-That it's asked when the last order comes in, and when time is up, is only tested.
+That the server checks when the last order comes in, and when time is up, is only tested.
 
 **Computers (rules 8 and 9)**
-- Take two games in which the boats have moved alike, their hooks have had the same luck, and a
-  computer boat has heard the same. Given the same dice, it rows to the same square in
-  both, and hooks in both or neither. It makes no difference where the bell is, which toll gave
-  which hearing, what the other boats have heard or what orders anyone has given.
-- Given the same dice, a computer bell creeps and tolls alike in two games that differ only in the
-  orders that the boats have given this turn, and in what they have heard.
-- A computer's orders go through the same game as a person's, so all of the above holds with
-  computers. A person's piece still does just as they ordered.
-- Seating or dismissing a computer leaves the replay as it was. No person is dismissed, a join
-  removes nobody but a computer boat, and a refused join changes nothing.
+- A computer boat's order depends only on chance, the lake, where the boats have rowed, their hooks'
+  results and what it has heard itself. It can't use where the bell is, which toll it heard, what
+  the other boats heard or what orders anyone has given.
+- A computer bell can't use the orders that the boats have given this turn, or what they have heard.
+- The rules above hold with computers in the game too, and a computer's order is never given to a
+  person's boat or bell.
+- No person can be dismissed. A join removes nobody but a computer boat, and a refused join changes
+  nothing.
+
+It's only tested that a computer's luck is random, and that `bot` and `dismiss` leave the last
+game's replay as it was.
 
 **Logs (rule 11)**
-- Asking for a log leaves the room as it was, with its orders, its deadline and any replay. The room
-  writes one letter, to whoever asked, or none if it refuses.
+- Asking for a log changes nothing in the room: not an order, the deadline or a replay. Nobody else
+  is sent anything.
 
 What a log says (rule 10), and that it's given when it should be, are only tested. The tests compare
 logs with the news and the replay, in random games.
