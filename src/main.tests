@@ -1,5 +1,6 @@
 // These tests run the real main on a simulated network and clock, so a wait takes no time and a
 // race can be repeated. Each connection is named after its player.
+import net
 import random
 import tasks
 import server/scenarios { checkpoint, close, send_sigterm, wait, write_bytes }
@@ -984,5 +985,68 @@ test "players who read their logs as they give their orders each get their own" 
       expect seen.count("== Log of") == 2 and seen.count("== Log of {player} ==") == 2
       expect seen.count("== Turn") == 1 and not seen.cut_text("== Turn").0.contains("Turn 1: ")
     }
+  })
+}
+
+// A scene's named connections can't close one side or read slowly, so such a client uses a socket.
+fn connect() -> net.Conn {
+  :ok(socket) = Net.connect("127.0.0.1", scenarios.port) else panic("the server is listening")
+  socket
+}
+
+// Reads until the connection ends or goes quiet.
+fn read_all(socket: net.Conn) -> Text {
+  var bytes = List<u8>()
+  while tasks.limit_waits(100ms, () => Net.read(socket, edit bytes, 1 << 16)) is :ok(_) {}
+  bytes.utf8_lossy()
+}
+
+// Returns all that the player is sent until `wanted` comes, or for five seconds if it doesn't.
+fn receive_until(player: Str, wanted: Str) -> Text {
+  scenarios
+    .write_bytes_until(player, "", 5s, reply => reply.bytes().contains(wanted))
+    .bytes()
+    .utf8_lossy()
+}
+
+// Bob joins Ann's room on a socket, and takes the bell.
+fn seat_bob_as_bell() -> net.Conn {
+  gather("mere", ["ann"])
+  bob = connect()
+  expect Net.write(bob, "join mere bob\nbell\n") is :sent
+  expect receive("ann").ends_with("bob will be the bell.\n")
+  expect read_all(bob).ends_with("bob will be the bell.\n")
+  bob
+}
+
+test "a player who hangs up with lines unread gives up their name and the bell" with scenarios {
+  with_server(() => {
+    bob = seat_bob_as_bell()
+    _ = tasks.limit_waits(1s, () => Net.write(bob, "\n".repeat(each(20_000, 1_000_000))))
+    Net.close(bob)
+    expect receive_until("ann", "bob leaves.") == "bob leaves.\n"
+    expect send("ann", "bell") == "ann will be the bell.\n"
+    expect send("another", "join mere bob").contains("bob joins.")
+  })
+}
+
+test "a player who closes only their sending side is answered first" with scenarios {
+  with_server(() => {
+    bob = seat_bob_as_bell()
+    expect Net.write(bob, "say bye\nwho\n") is :sent
+    Net.shutdown(bob)
+    expect receive_until("ann", "bob leaves.") == "<bob> bye\nbob leaves.\n"
+    expect read_all(bob) == "<bob> bye\nHere: ann, bob (bell).\n"
+  })
+}
+
+test "a turn doesn't wait for a boat that has hung up with lines unread" with scenarios {
+  with_server(() => {
+    _ = start_game(["ann", "bob", "cat"])
+    _ = write_bytes("bob", "\n".repeat(5000), 200ms)
+    close("bob")
+    seen = send("ann", "wait") + send("cat", "wait")
+    wait(4s)
+    expect (seen + receive("ann") + receive("cat")).count("== Turn 1 ==") == 2
   })
 }

@@ -1,6 +1,6 @@
 // Runs the built server on real sockets and a real clock. A hundred full rooms play the longest
 // game at once, with a toll in every turn. A hundred more play against four computer boats
-// each, and then one room lets a turn run out of time.
+// each, and then one room lets a turn run out of time. Last, strangers misbehave on a small server.
 import exec
 import net
 import settings
@@ -11,9 +11,15 @@ const room_count = 100
 
 type Player { socket: net.Conn, lines: listener.Connection }
 
-fn join(port: net.Port, room: Str, name: Str) -> Player {
+fn connect(port: net.Port) -> Player {
   socket = net.connect("127.0.0.1", port)
   var player = Player { lines: listener.wrap_outgoing(socket.id(), 30s), socket }
+  _ = player.read_until("Type join ROOM NAME")
+  player
+}
+
+fn join(port: net.Port, room: Str, name: Str) -> Player {
+  var player = connect(port)
   player.say("join {room} {name}")
   _ = player.read_until("{name} joins.")
   player
@@ -107,10 +113,19 @@ fn let_time_run_out(port: net.Port) {
   _ = bob.read_until("Turn 2 of 24")
 }
 
-fn with_server<E>(port: net.Port, turn_seconds: Int, check: fn() fails E) {
+// There are more visits than the server has places.
+fn visit_and_hang_up(port: net.Port) {
+  for _ in 0..300 { connect(port).socket.add("\n".repeat(20_000)) }
+  _ = tasks.sleep(5s)
+  _ = join(port, "mere", "ann")
+}
+
+// With only 400 files, a small server has 250 places.
+fn with_server<E>(port: net.Port, turn_seconds: Int, is_small: Bool = false, check: fn() fails E) {
   program = Env.get("PROGRAM") else panic("PROGRAM isn't set")
-  command =
-    exec.any_program(program, ["--listen", "127.0.0.1:{port}", "--turn-seconds", "{turn_seconds}"])
+  limit = if is_small { "ulimit -n 400; " } else { "" }
+  options = "--listen 127.0.0.1:{port} --turn-seconds {turn_seconds}"
+  command = exec.any_program("sh", ["-c", "{limit}exec \"$0\" {options}", copy Str(program)])
   :started(server) = exec.start(command, exec.Start { output: :pipe, error: :inherit })
     else panic("the server didn't start")
   if Exec.stream(server, :output)?.next() is none { panic("the server didn't start") }
@@ -127,4 +142,5 @@ fn main() {
 
   with_server(port, 90, () => play_computers(port))
   with_server(port, 1, () => let_time_run_out(port))
+  with_server(port, 90, is_small: true, () => visit_and_hang_up(port))
 }
