@@ -522,20 +522,23 @@ type LineKind = blank | spaces(PieceSize) | talk | nonsense(PieceSize) | control
 type RunLength = Int where 1 <= it <= 60
 type Flood = List<(LineKind, RunLength)> where it.size <= 4
 
+fn LineKind.line(self) -> Text {
+  match self {
+    :blank => ""
+    :spaces(size) => " ".repeat(size)
+    :talk => "say hi"
+    :nonsense(size) => "x".repeat(size)
+    :control => "\u{7}"
+  }
+}
+
 test "whatever a player sends, it's read at five lines a second after the first 40" (flood: Flood)
     with scenarios {
   with_server(() => {
     start = Clock.monotonic()
     var lines = 0
     for (kind, count) in flood {
-      line = match kind {
-        :blank => ""
-        :spaces(size) => " ".repeat(size)
-        :talk => "say hi"
-        :nonsense(size) => "x".repeat(size)
-        :control => "\u{7}"
-      }
-
+      line = kind.line()
       lines += count * max(line.size.ceil_div(400), 1) + 1  // The last is `help`.
       due = max(200ms * (lines - 40), Clock.monotonic() - start)
 
@@ -1048,5 +1051,44 @@ test "a turn doesn't wait for a boat that has hung up with lines unread" with sc
     seen = send("ann", "wait") + send("cat", "wait")
     wait(4s)
     expect (seen + receive("ann") + receive("cat")).count("== Turn 1 ==") == 2
+  })
+}
+
+const long_line = "say {"x".repeat(396)}\n"
+
+type HangUp = close | close_sending_side | reset
+type TalkCount = Int where 0 <= it <= 30
+type Kilobytes = Int where 0 <= it <= 300
+
+test "whoever hangs up is gone within five seconds, and their burst is obeyed first" (
+  has_stopped_reading: Bool,
+  said: TalkCount,
+  flood: LineKind,
+  size: Kilobytes,
+  how: HangUp,
+) with scenarios {
+  with_server(() => {
+    bob = seat_bob_as_bell()
+    if has_stopped_reading {
+      expect Net.write(bob, "rules\n".repeat(62)) is :sent  // The answers fill his connection.
+      wait(15s)
+    }
+
+    line = "{flood.line()}\n"
+    typed = long_line.repeat(said) + line.repeat((size << 10) / line.size)
+    _ = tasks.limit_waits(500ms, () => Net.write(bob, typed))
+    match how {
+      :close => Net.close(bob)
+      :close_sending_side => Net.shutdown(bob)
+      :reset => net.reset(bob)
+    }
+
+    seen = receive_until("ann", "bob leaves.")
+    expect seen.ends_with("bob leaves.\n")
+
+    // A reset may lose what was on its way, and closing with unread news is a reset too.
+    if how is :close_sending_side or how is :close and not has_stopped_reading {
+      expect seen.count("<bob> x") == said
+    }
   })
 }
