@@ -24,6 +24,7 @@
     the replay.
 11. Asking for a log changes nothing. It isn't an order, it leaves my order as it was, and it
     doesn't stop a replay.
+12. Someone who has hung up holds no place, name or turn for more than five seconds.
 
 ## Other rules
 The `rules` command gives the game's numbers. Besides those:
@@ -62,8 +63,8 @@ The `rules` command gives the game's numbers. Besides those:
 - Whoever makes a room is told how to play the computer. When a second person joins, the room is
   told to type `bell` and `start`, or just `start` if the bell is taken.
 - After a burst of 40, a player's lines are read at five a second. A blank line counts, and so does
-  each 400 bytes of one that's too long. If they hang up with lines still unread, the room may not
-  see them go for another two turns.
+  each 400 bytes of one that's too long.
+- A client that has hung up or sent too much has two seconds to take the answers to its last lines.
 - A player is disconnected after an hour's silence, or once 64 KB of output is waiting for them.
   Time spent waiting for a game counts as silence, so a bell can be cut off in turn 1, and forfeit.
 

@@ -63,6 +63,13 @@ hearings. The bell can read them all.
 There are no accounts, nothing is saved and the connection isn't encrypted, so anyone who can reach
 the port and knows a room's name can join it between games.
 
+## Limits
+After a burst of 40, your lines are read at five a second. You may get 60 KB ahead of that pace.
+Past that, you get `! You sent too much at once.` and are disconnected.
+
+If you hang up, or close only your sending side, you're gone within five seconds. Your lines within
+the burst are still obeyed and answered, and the rest are dropped.
+
 ## Computer players
 Between games, `bot bell` or `bot boat` seats a computer player, and `dismiss bot-1` removes one. To
 hunt alone, type `join mere ann`, `bot bell` and `start`.

@@ -1092,3 +1092,26 @@ test "whoever hangs up is gone within five seconds, and their burst is obeyed fi
     }
   })
 }
+
+test "a client may get 60 KB ahead of the pace, and no further" with scenarios {
+  with_server(() => {
+    bob = seat_bob_as_bell()
+    excess = each(0, 1)
+    burst = long_line.repeat(40)
+    wait(1s)
+    _ = Net.write(bob, burst + "x".repeat((60 << 10) + excess))
+    wait(1s)
+    expect receive("ann").count("<bob> x") == 40
+    expect read_all(bob).ends_with("! You sent too much at once.\n") == (excess == 1)
+    expect send("ann", "who").contains("bob") == (excess == 0)
+  })
+}
+
+test "a shutdown tells a player whose lines are being slowed" with scenarios {
+  with_server(() => {
+    gather("mere", ["ann"])
+    _ = send("ann", "\n".repeat(5000))
+    send_sigterm()
+    expect receive("ann") == "! The server is shutting down.\n"
+  })
+}

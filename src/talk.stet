@@ -14,6 +14,13 @@ const max_line_size = 400
 // behind and was dropped.
 const pace = BucketLimit { n: 5, per: 1s, burst: 40 }
 
+// A hang-up arrives behind all that the client has sent, so that has to be read ahead of the pace.
+// This limit must stay under the 64 KB that `Connection.wait_for` will read.
+const max_unread_size = 60 << 10
+
+const write_slice = 100ms  // how long a write may wait before we look for a hang-up
+const parting_time = 2s    // how long a client that's going has to take its last answers
+
 const greeting = """
   THE BELL UNDER THE LAKE
   Type join ROOM NAME to play, rules to learn how, or help for the commands.
@@ -27,26 +34,37 @@ pub const options: listener.Options = listener.Options {
   limits: tasks.Limits { cpu: :per_slice(10s), memory: 8 << 20 },
 }
 
+// A client that has hung up or sent too much still has the rest of its burst obeyed. Nothing more
+// is written to it after the deadline.
+data Parting { reason: listener.EndReason, deadline: MonotonicTime }
+
 // However the connection ends, even in a panic, its Session is dropped, and that runs the cleanup.
-unique type Session { id: ClientId } cleanup disconnect(id)
+unique type Session { id: ClientId, parting: Parting? = none } cleanup disconnect(id)
 
 fn disconnect(id: ClientId) {
   shared_state.change(Shared, (state, tx) => state.disconnect(edit tx, id))
 }
 
 pub fn handle_connection(edit connection: listener.Connection) {
-  session = Session { id: shared_state.change(Shared, (state, _) => state.connect()) }
+  var session = Session { id: shared_state.change(Shared, (state, _) => state.connect()) }
   tell(session.id, greeting)
   var allowance = Bucket.full(pace, Clock.monotonic())
   var is_skipping = false  // whether the line that's arriving has been refused as too long
   loop {
     outbox = shared_state.change(Shared, (state, _) => state.take_outbox(session.id))
-    connection.send(outbox.text)
+    session.send(edit connection, outbox.text)
     if outbox.is_last { return }
 
     connection.mark_idle()
+    now = Clock.monotonic()
+    if allowance.remaining(pace, now) == 0 {
+      if session.parting is some(parting) { fail parting.reason }
+      session.watch(edit connection, allowance.time_until_refill(pace, now))
+      continue
+    }
+
     input = next_input(edit connection, session.id) else continue
-    keep_pace(edit connection, edit allowance)
+    _ = allowance.try_take(pace, Clock.monotonic())
     was_skipping = replace(edit is_skipping, input is :too_long)
     if was_skipping { continue }
 
@@ -55,7 +73,7 @@ pub fn handle_connection(edit connection: listener.Connection) {
       continue
     }
 
-    if next is :hang_up { return connection.send("Goodbye.\n") }
+    if next is :hang_up { return session.send(edit connection, "Goodbye.\n") }
   }
 }
 
@@ -77,10 +95,36 @@ fn next_input(edit connection: listener.Connection, id: ClientId) -> Input? {
   :line(try line)
 }
 
-fn keep_pace(edit connection: listener.Connection, edit allowance: Bucket) {
-  while allowance.try_take(pace, Clock.monotonic()) is :wait(delay) {
-    connection.flush()
-    if tasks.sleep(delay) is not :woke { fail listener.EndReason.draining }
+// Reads ahead for up to `timeout`, and notes whether the client has hung up or sent too much.
+fn Session.watch(edit self, edit connection: listener.Connection, timeout: Duration) {
+  if @parting is not none { return }
+  woke = connection.wait_for(output_added.derive(@id), timeout, () => false) catch :aborted {
+    :peer_closed
+  }
+
+  deadline = Clock.monotonic() + parting_time
+  if connection.buffered_size() > max_unread_size {
+    @parting = Parting { reason: :too_long, deadline }
+  } else if woke is :peer_closed {
+    @parting = Parting { reason: :closed, deadline }
+  }
+}
+
+// `Connection.send` wouldn't see a hang-up while it waited for the client to read. And when it
+// found the client gone, it would lose the lines that were still to be obeyed.
+fn Session.send(edit self, edit connection: listener.Connection, text: Str) {
+  var rest = text.bytes, last_progress = Clock.monotonic()
+  while not rest.is_empty() {
+    if @parting is some(parting) and Clock.monotonic() >= parting.deadline { return }
+    (result, size) =
+      tasks.limit_waits(write_slice, () => net.write_counted(connection.socket, rest, forever))
+    if result is :sent | :closed { return }
+
+    rest = rest[size..]
+    if size > 0 { last_progress = Clock.monotonic() }
+    has_stalled = Clock.monotonic() - last_progress >= options.write_timeout
+    if has_stalled or tasks.is_canceled() { fail listener.EndReason.aborted }
+    @watch(edit connection, 0s)
   }
 }
 
@@ -113,6 +157,7 @@ pub fn send_goodbye(socket: net.Conn, reason: listener.EndReason) {
     :full => _ = Net.write(socket, "! The server is full.\n")
     :draining => _ = Net.write(socket, "! The server is shutting down.\n")
     :idle => _ = Net.write(socket, "! You were silent for too long.\n")
-    :too_long | :stopped(_) | :closed | :aborted => {}
+    :too_long => _ = Net.write(socket, "! You sent too much at once.\n")
+    :stopped(_) | :closed | :aborted => {}
   }
 }
