@@ -1115,3 +1115,21 @@ test "a shutdown tells a player whose lines are being slowed" with scenarios {
     expect receive("ann") == "! The server is shutting down.\n"
   })
 }
+
+test "a bell whose lines are being slowed is sent all of the boats' talk" with scenarios {
+  with_server(() => {
+    boats = ["b", "c", "d", "e"].map(letter => letter.repeat(16))
+    players = ["ann"] + boats
+    _ = start_game(players)
+    wait(1s)  // Everyone has their full burst again.
+    seen = tasks.map(players, player => {
+      if player != "ann" { _ = tasks.sleep(20ms) }
+      typed = if player == "ann" { "\n".repeat(45) } else { long_line.repeat(40) }
+      scenarios.write_bytes_until(player, typed, 2s, _ => false).bytes().utf8_lossy()
+    })
+
+    for text in seen { expect text.count("> x") == 160 and not text.contains("!") }
+    for player in players { _ = send(player, "wait") }
+    expect receive("ann").contains("== Turn 1 ==")
+  })
+}
