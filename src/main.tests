@@ -1133,3 +1133,29 @@ test "a bell whose lines are being slowed is sent all of the boats' talk" with s
     expect receive("ann").contains("== Turn 1 ==")
   })
 }
+
+type Milliseconds = Int where 0 <= it <= 500
+type Pauses = List<Milliseconds> where it.size <= 10
+
+test "whatever a player has sent, news reaches them at once" (
+  kind: LineKind,
+  count: RunLength,
+  pauses: Pauses,
+) with scenarios {
+  with_server(() => {
+    bob = seat_bob_as_bell()
+    cat = connect()
+    expect Net.write(cat, "join mere cat\n{"\n".repeat(39)}") is :sent  // That's her burst.
+    expect Net.write(cat, "{kind.line()}\n".repeat(count)) is :sent
+    var seen = List<u8>()
+    for number, pause in pauses {
+      wait(1ms * (pause + 1))
+      expect Net.write(bob, "say {number}\n") is :sent
+      _ = tasks.limit_waits(20ms, () => {
+        while Net.read(cat, edit seen, 1 << 16) is :ok(_) {}
+      })
+
+      expect seen.contains("<bob> {number}\n")
+    }
+  })
+}
