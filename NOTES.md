@@ -63,7 +63,7 @@ The `rules` command gives the game's numbers. Besides those:
 - Whoever makes a room is told how to play the computer. When a second person joins, the room is
   told to type `bell` and `start`, or just `start` if the bell is taken.
 - After a burst of 40, a player's lines are read at five a second. A blank line counts, and so does
-  each 400 bytes of one that's too long.
+  each 400 bytes of one that's too long. They're still sent everything as it comes.
 - A client that has hung up or sent too much has two seconds to take the answers to its last lines.
 - A player is disconnected after an hour's silence, or once 64 KB of output is waiting for them.
   Time spent waiting for a game counts as silence, so a bell can be cut off in turn 1, and forfeit.

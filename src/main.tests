@@ -1072,6 +1072,7 @@ test "whoever hangs up is gone within five seconds, and their burst is obeyed fi
     if has_stopped_reading {
       expect Net.write(bob, "rules\n".repeat(62)) is :sent  // The answers fill his connection.
       wait(15s)
+      _ = send("ann", "say This waits in his outbox.")
     }
 
     line = "{flood.line()}\n"

@@ -86,7 +86,7 @@ fn next_input(edit connection: listener.Connection, id: ClientId) -> Input? {
   line = connection.read_line_or(
     max_line_size,
     output_added.derive(id),
-    () => shared_state.read(Shared, state => state.has_output(id)),
+    () => has_output(id),
   ) catch :too_long {
     connection.skip(max_line_size)
     return :too_long
@@ -95,10 +95,17 @@ fn next_input(edit connection: listener.Connection, id: ClientId) -> Input? {
   :line(try line)
 }
 
-// Reads ahead for up to `timeout`, and notes whether the client has hung up or sent too much.
+// Reads ahead, and notes whether the client has hung up or sent too much. It waits for up to
+// `timeout`, or until there's something to send.
 fn Session.watch(edit self, edit connection: listener.Connection, timeout: Duration) {
   if @parting is not none { return }
-  woke = connection.wait_for(output_added.derive(@id), timeout, () => false) catch :aborted {
+
+  // A wait that's over before it begins reads nothing, so a mere look mustn't stop for output.
+  woke = connection.wait_for(
+    output_added.derive(@id),
+    timeout,
+    () => timeout > 0s and has_output(@id),
+  ) catch :aborted {
     :peer_closed
   }
 
@@ -150,6 +157,8 @@ fn obey(id: ClientId, input: Input) -> Next {
 fn tell(id: ClientId, text: Str) {
   shared_state.change(Shared, (state, tx) => state.tell(edit tx, id, text))
 }
+
+fn has_output(id: ClientId) -> Bool { shared_state.read(Shared, state => state.has_output(id)) }
 
 // The listener calls this whenever a connection ends, unless handle_connection returned normally.
 pub fn send_goodbye(socket: net.Conn, reason: listener.EndReason) {
