@@ -1160,3 +1160,67 @@ test "whatever a player has sent, news reaches them at once" (
     }
   })
 }
+
+// Ann joins mere alone, and reads at 1 Mbit/s while `others` runs. She then asks who is there.
+// Returns all that she was sent.
+fn read_slowly_during(others: concurrent fn()) -> Text {
+  ann = connect()
+  expect Net.write(ann, "join mere ann\n") is :sent
+  var seen = read_all(ann).into_bytes()
+  tasks.cancel_when(() => {
+    while tasks.sleep(100ms) is :woke { _ = Net.read_some(ann, edit seen, 12_500) }
+  }, others)
+
+  _ = Net.write(ann, "who\n")
+  for _ in 0..30 {
+    _ = tasks.sleep(100ms)
+    _ = Net.read_some(ann, edit seen, 12_500)
+  }
+
+  seen.utf8_lossy()
+}
+
+// A stranger connects, sends these lines and quits, up to twenty times a second.
+fn keep_visiting(lines: Str, time: Duration) {
+  end = Clock.monotonic() + time
+  while Clock.monotonic() < end {
+    pest = connect()
+    expect Net.write(pest, "{lines}quit\n") is :sent
+    _ = tasks.sleep(50ms)
+    var seen = List<u8>()
+    while Net.read(pest, edit seen, 1 << 16) is :ok(_) {}
+  }
+}
+
+// Five friends join tarn at once and play a turn, and each is answered straight away.
+fn play_among_friends() {
+  friends = ["bob", "cat", "dan", "eve", "fay"]
+  joined = tasks.map(friends, friend => send(friend, "join tarn {friend}"))
+  for number, friend in friends { expect joined[number].contains("{friend} joins.") }
+  expect send("bob", "start").contains("Night falls")
+  for news in tasks.map(friends, friend => send(friend, "wait")) {
+    expect news.contains("== Turn 1 ==")
+  }
+}
+
+test "a stranger who keeps reconnecting can't put a player out, or bother another room"
+    with scenarios {
+  set_time_limit(120s)
+  with_server(() => {
+    seen = read_slowly_during(() => {
+      _ = tasks.all(
+        () => {
+          keep_visiting("join mere pest\n{long_line.repeat(38)}", 60s)
+          keep_visiting("join mere pest\nstart\nleave\n".repeat(13), 60s)
+        },
+        () => {
+          _ = tasks.sleep(30s)
+          play_among_friends()
+        },
+      )
+    })
+
+    expect seen.count("! You fell too far behind.") == 0
+    expect seen.count("\nHere: ann.\n") == 1
+  })
+}
