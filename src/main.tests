@@ -1224,3 +1224,29 @@ test "a stranger who keeps reconnecting can't put a player out, or bother anothe
     expect seen.count("\nHere: ann.\n") == 1
   })
 }
+
+table Mischief | lines: Str {
+  talk         | "say {"x".repeat(396)}\n"
+  restart      | "start\nleave\njoin mere PEST\n"
+  rejoin       | "leave\njoin mere PEST\n"
+  computer     | "bot boat\ndismiss bot-1\n"
+  bell         | "bell\nboat\n"
+}
+
+type Visit = List<Mischief> where 1 <= it.size <= 3
+type Strangers = List<Visit> where it.size <= 4
+
+test "whatever strangers send, however often, a player who reads at 1 Mbit/s stays" (
+  strangers: Strangers,
+) with scenarios {
+  set_time_limit(120s)
+  with_server(() => {
+    seen = read_slowly_during(() => tasks.each_index(strangers.size, number => {
+      lines = "join mere PEST\n" + strangers[number].map(each => "{each.lines}").join("").repeat(40)
+      burst = lines.replace("PEST", "p".repeat(15) + "{number}").lines()[..39].join("\n")
+      keep_visiting("{burst}\n", 1s)
+    }))
+
+    expect seen.count("\n! ") == 0 and seen.count("\nHere: ann") == 1
+  })
+}
