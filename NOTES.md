@@ -25,6 +25,8 @@
 11. Asking for a log changes nothing. It isn't an order, it leaves my order as it was, and it
     doesn't stop a replay.
 12. Someone who has hung up holds no place, name or turn for more than five seconds.
+13. While I keep reading, at 1 Mbit/s or more, nothing that other people send can throw me off the
+    server.
 
 ## Other rules
 The `rules` command gives the game's numbers. Besides those:
@@ -65,7 +67,11 @@ The `rules` command gives the game's numbers. Besides those:
 - After a burst of 40, a player's lines are read at five a second. A blank line counts, and so does
   each 400 bytes of one that's too long. They're still sent everything as it comes.
 - A client that has hung up or sent too much has two seconds to take the answers to its last lines.
-- A player is disconnected after an hour's silence, or once 64 KB of output is waiting for them.
+- A player is disconnected once the output that's waiting for them is 64 KB more than their room's
+  backlog (see Limits in README.md), or when they have taken none of it for a minute.
+- A busy room refuses every newcomer, and not just whoever made it busy. Any other reason to refuse
+  a join is given first.
+- A player is disconnected after an hour's silence.
   Time spent waiting for a game counts as silence, so a bell can be cut off in turn 1, and forfeit.
 
 Computer players:

@@ -70,6 +70,12 @@ Past that, you get `! You sent too much at once.` and are disconnected.
 If you hang up, or close only your sending side, you're gone within five seconds. Your lines within
 the burst are still obeyed and answered, and the rest are dropped.
 
+Nothing that others send can disconnect you while you read at 1 Mbit/s or more. A room's *backlog*
+is how much of its talk and news someone reading at 250 kbit/s would have left to read, and you may
+fall 64 KB further behind than that. While the backlog is over 96 KB, anyone who tries to join gets
+`! That room is too busy. Try again in a few seconds.` That's what stops a stranger who keeps
+reconnecting. It doesn't slow those who are in the room, or any other room.
+
 ## Computer players
 Between games, `bot bell` or `bot boat` seats a computer player, and `dismiss bot-1` removes one. To
 hunt alone, type `join mere ann`, `bot bell` and `start`.
@@ -189,4 +195,5 @@ and tested in random games. If a check fails, the change is dropped and nothing 
 | atlas, hunch, computer | each lake's routes, where a boat should think the bell is, and a computer's orders |
 | player, round, playback, room | people and computers, and a game, a replay and a room with their players |
 | secrecy/ | the proofs that a boat is told nothing hidden, and that a computer uses nothing hidden |
+| backlog | how much a room has been sent lately |
 | command, talk, state, main | the protocol, a connection, what connections share, and startup |

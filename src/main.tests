@@ -1250,3 +1250,45 @@ test "whatever strangers send, however often, a player who reads at 1 Mbit/s sta
     expect seen.count("\n! ") == 0 and seen.count("\nHere: ann") == 1
   })
 }
+
+const too_busy = "! That room is too busy. Try again in a few seconds.\n"
+
+test "a flooded room turns newcomers away for a moment, and slows nobody in it" with scenarios {
+  with_server(() => {
+    gather("mere", ["ann"])
+    keep_visiting("join mere pest\n{long_line.repeat(38)}", 400ms)
+    expect send("bob", "join mere bob").ends_with(too_busy)
+    expect send("ann", "say Quiet!").ends_with("pest leaves.\n<ann> Quiet!\n")
+    wait(1s)
+    expect send("bob", "join mere bob").starts_with("bob joins. Here: ann, bob.\n")
+  })
+}
+
+test "five friends who all talk at once can still come and go" with scenarios {
+  with_server(() => {
+    players = ["a", "b", "c", "d", "e"].map(letter => letter.repeat(16))
+    gather("mere", players)
+    wait(1s)
+    seen = tasks.map(players, player => {
+      send(player, "{long_line.repeat(38)}leave\njoin mere {player}")
+    })
+
+    for number, player in players {
+      expect seen[number].contains("{player} joins.") and not seen[number].contains("!")
+    }
+  })
+}
+
+test "a player who pauses is dropped once 64 KB is waiting for them" with scenarios {
+  with_server(() => {
+    bob = seat_bob_as_bell()
+
+    // His connection holds 64 KB too.
+    (rounds, is_dropped) = each((15, false), (18, true))
+    for _ in 0..rounds {
+      _ = scenarios.write_bytes_until("ann", long_line.repeat(20), 4s, _ => false)
+    }
+
+    expect read_all(bob).ends_with("\n! You fell too far behind.\n") == is_dropped
+  })
+}

@@ -2,12 +2,19 @@
 // state stays as it was and nobody is sent anything.
 import shared_state { SharedState, Table, Tx, Visitor }
 import tasks
+import ./backlog { Backlog }
 import ./command { Name, RoomCommand, refusal }
 import ./player { ClientId }
 import ./room { Letter, Room }
 
-const max_outbox_size = 64 << 10  // A client that falls further behind than this is disconnected.
-const tick = 500ms                // how often the rooms' deadlines are checked
+// A client is disconnected if what's waiting for it exceeds its room's backlog by more than this.
+const max_lag = 64 << 10
+
+// Each connection has a burst of its own, so only closing the door bounds a room's backlog. Five
+// players' bursts of talk come to 85 KB, and leave it open.
+const busy_backlog = 96 << 10
+
+const tick = 500ms  // how often the rooms' deadlines are checked
 
 pub const output_added = tasks.Notify.new()
 
@@ -18,11 +25,13 @@ pub data Outbox { text: Text = "", is_last: Bool = false }
 
 data Client { room: Name? = none, outbox: Outbox = Outbox {} }
 
+data OpenRoom { room: Room, backlog: Backlog }
+
 // A room is removed with its last player, so the listener's limit on connections bounds both
 // tables.
 pub type State {
   clients: Table<ClientId, Client> = Table(),
-  rooms: Table<Text, Room> = Table(),
+  rooms: Table<Text, OpenRoom> = Table(),
   next_id: ClientId = 0,
   turn_time: Duration,
 }
@@ -51,9 +60,16 @@ pub fn State.disconnect(edit self, edit tx: Tx, id: ClientId) {
 pub fn State.join(edit self, edit tx: Tx, id: ClientId, room_name: Name, name: Name) {
   if @clients.at(id).room is not none { fail refusal("Leave this room first.") }
   var mail = List<Letter>()
-  @rooms.get_or_insert(room_name, room.new(@turn_time)).join(edit mail, id, name)
+  now = Clock.monotonic()
+  fresh = OpenRoom { room: room.new(@turn_time), backlog: backlog.empty(now) }
+  edit open = @rooms.get_or_insert(room_name, fresh)
+  open.room.join(edit mail, id, name)
+  if open.backlog.size(now) > busy_backlog {
+    fail refusal("That room is too busy. Try again in a few seconds.")
+  }
+
   @clients.at_to_edit(id).room = room_name
-  @deliver(edit tx, mail)
+  @deliver(edit tx, room_name, mail, sender: id)
 }
 
 pub fn State.leave(edit self, edit tx: Tx, id: ClientId) {
@@ -65,15 +81,18 @@ pub fn State.leave(edit self, edit tx: Tx, id: ClientId) {
 pub fn State.obey(edit self, edit tx: Tx, id: ClientId, command: RoomCommand) {
   var mail = List<Letter>()
   name = @room_of(id)
-  @rooms.at_to_edit(name).obey(edit mail, id, command, Clock.monotonic())
-  @deliver(edit tx, mail)
+  @rooms.at_to_edit(name).room.obey(edit mail, id, command, Clock.monotonic())
+  @deliver(edit tx, name, mail, sender: id)
 }
 
 // Runs until it's canceled, and does what's due in each room. A panic affects only that room.
 pub fn keep_time() {
   while tasks.sleep(tick) is :woke {
     now = Clock.monotonic()
-    due = shared_state.read(Shared, state => state.rooms.keys_where((_, each) => each.is_due(now)))
+    due = shared_state.read(
+      Shared,
+      state => state.rooms.keys_where((_, each) => each.room.is_due(now)),
+    )
     for name in due {
       tasks.isolated(
         () => shared_state.change(Shared, (state, tx) => state.advance(edit tx, name))
@@ -87,8 +106,8 @@ pub fn keep_time() {
 fn State.advance(edit self, edit tx: Tx, name: Str) {
   var mail = List<Letter>()
   edit due = @rooms.get_to_edit(name) else return  // Its last player has just left.
-  due.advance(edit mail, Clock.monotonic())
-  @deliver(edit tx, mail)
+  due.room.advance(edit mail, Clock.monotonic())
+  @deliver(edit tx, name, mail, sender: none)
 }
 
 fn State.room_of(self, id: ClientId) -> Name {
@@ -97,21 +116,42 @@ fn State.room_of(self, id: ClientId) -> Name {
 
 fn State.remove_from_room(edit self, edit tx: Tx, id: ClientId, name: Name) {
   var mail = List<Letter>()
-  @rooms.at_to_edit(name).leave(edit mail, id, Clock.monotonic())
-  if @rooms.at(name).is_empty() { @rooms.remove(name) }
+  @rooms.at_to_edit(name).room.leave(edit mail, id, Clock.monotonic())
+  @deliver(edit tx, name, mail, sender: id)
+  if @rooms.at(name).room.is_empty() { @rooms.remove(name) }
   @clients.at_to_edit(id).room = none
-  @deliver(edit tx, mail)
 }
 
-fn State.deliver(edit self, edit tx: Tx, mail: [Letter]) {
-  for letter in mail { @tell(edit tx, letter.to, letter.text) }
+fn State.deliver(edit self, edit tx: Tx, room_name: Str, mail: [Letter], sender: ClientId?) {
+  now = Clock.monotonic()
+  edit unread = @rooms.at_to_edit(room_name).backlog
+  unread.add(news_size(mail, sender), now)
+  max_outbox_size = unread.size(now) + max_lag
+  for letter in mail {
+    if @clients.at(letter.to).outbox.text.size + letter.text.size <= max_outbox_size {
+      @tell(edit tx, letter.to, letter.text)
+    } else {
+      @tell(edit tx, letter.to, "! You fell too far behind.")
+      @clients.at_to_edit(letter.to).outbox.is_last = true
+    }
+  }
+}
+
+// The most that anyone but the sender is sent. A client's own replies can't pile up, because its
+// outbox is sent before its next line is obeyed.
+fn news_size(mail: [Letter], sender: ClientId?) -> Int {
+  var sizes = Map<ClientId, Int>()
+  for letter in mail {
+    if letter.to != sender { sizes.get_or_insert(letter.to, 0) += letter.text.size + 1 }
+  }
+
+  sizes.values().max() else 0
 }
 
 pub fn State.tell(edit self, edit tx: Tx, id: ClientId, text: Str) {
   edit outbox = @clients.at_to_edit(id).outbox
   if outbox.is_last { return }
-  outbox.is_last = outbox.text.size + text.size > max_outbox_size
-  outbox.text.add(if outbox.is_last { "! You fell too far behind." } else { text })
+  outbox.text.add(text)
   outbox.text.push('\n')
   tx.wake_all(output_added.derive(id))
 }

@@ -30,7 +30,7 @@ pub const options: listener.Options = listener.Options {
   idle_timeout: 1h,
   shutdown_timeout: 4s,
   files_per_connection: 0,
-  memory_per_connection: 256 << 10,  // its outbox, and its share of a room
+  memory_per_connection: 512 << 10,  // its input and output, and its share of a room
   limits: tasks.Limits { cpu: :per_slice(10s), memory: 8 << 20 },
 }
 
