@@ -1292,3 +1292,40 @@ test "a player who pauses is dropped once 64 KB is waiting for them" with scenar
     expect read_all(bob).ends_with("\n! You fell too far behind.\n") == is_dropped
   })
 }
+
+const silent_too_long = "! You were silent for too long.\n"
+
+// Lets time pass until `end`, while Bob talks every ten minutes. Returns what Ann is sent.
+fn talk_until(end: MonotonicTime) -> Text {
+  var seen = ""
+  while Clock.monotonic() < end {
+    wait(min(10m, end - Clock.monotonic()))
+    _ = send("bob", "say Not long now")
+    seen += receive("ann")
+  }
+
+  seen
+}
+
+test "a bell that has waited nearly an hour for its game has an hour from the start"
+    with scenarios {
+  set_time_limit(120s)
+  with_server(() => {
+    gather("mere", ["ann", "bob"])
+    var since = Clock.monotonic()
+    _ = send("ann", "bell")
+    has_game = each(true, false)
+    var seen = ""
+    if has_game {
+      seen += talk_until(since + 59m + 30s)
+      since = Clock.monotonic()
+      _ = send("bob", "start")
+    }
+
+    seen += talk_until(since + 1h - 1s)
+    expect seen.contains("Dawn breaks, and the lake keeps its bell. The bell wins!") == has_game
+    expect not seen.contains(silent_too_long)
+    wait(1s)
+    expect receive("ann") == silent_too_long
+  })
+}
