@@ -1329,3 +1329,39 @@ test "a bell that has waited nearly an hour for its game has an hour from the st
     expect receive("ann") == silent_too_long
   })
 }
+
+type Deed = ann_types | ann_types_a_space | bob_talks | bob_starts | bob_rejoins | bob_seats_a_bot
+
+type Minutes = Int where 1 <= it <= 59
+type Evening = List<(Minutes, Deed)> where it.size <= 6
+
+test "a player is cut off an hour after they last typed or a game of theirs began" (
+  evening: Evening,
+) with scenarios {
+  set_time_limit(120s)
+  with_server(() => {
+    gather("mere", ["ann", "bob"])
+    var due = Clock.monotonic() + 1h
+    for (minutes, deed) in evening {
+      wait(max(min(1m * minutes, due - 10s - Clock.monotonic()), 1ms), jumps: 10)
+      expect not receive("ann").contains(silent_too_long)
+      now = Clock.monotonic()
+      reply = match deed {
+        :ann_types => send("ann", "who")
+        :ann_types_a_space => write_bytes("ann", " ", 200ms).bytes().utf8_lossy()
+        :bob_talks => send("bob", "say Hello?")
+        :bob_starts => send("bob", "start")
+        :bob_rejoins => send("bob", "leave\njoin mere bob")
+        :bob_seats_a_bot => send("bob", "bot boat")
+      }
+
+      if deed is :ann_types | :ann_types_a_space or reply.contains("Night falls") { due = now + 1h }
+      _ = send("bob", "")  // Bob outlasts her.
+    }
+
+    wait(due - 2s - Clock.monotonic(), jumps: 10)
+    expect not receive("ann").contains(silent_too_long)
+    wait(2s)
+    expect receive("ann").contains(silent_too_long)
+  })
+}
