@@ -71,8 +71,8 @@ The `rules` command gives the game's numbers. Besides those:
   backlog (see Limits in README.md), or when they have taken none of it for a minute.
 - A busy room refuses every newcomer, and not just whoever made it busy. Any other reason to refuse
   a join is given first.
-- A player is disconnected after an hour's silence.
-  Time spent waiting for a game counts as silence, so a bell can be cut off in turn 1, and forfeit.
+- A player is disconnected after an hour's silence. The hour starts afresh for everyone in a game
+  when it begins, and nothing else that others do restarts it.
 
 Computer players:
 - Between games, anyone in a room can seat one with `bot bell` or `bot boat`, or remove one with

@@ -28,7 +28,7 @@ pub fn new(turn_time: Duration) -> Room { Room { turn_time } }
 // Computers don't keep a room open.
 pub fn Room.is_empty(self) -> Bool { @people().is_empty() }
 
-fn Room.people(self) -> List<Person> { people_among(@players) }
+pub fn Room.people(self) -> List<Person> { people_among(@players) }
 
 pub fn Room.join(edit self, edit mail: List<Letter>, id: ClientId, name: Name) {
   claim if old @phase is :playing(_) {

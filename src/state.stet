@@ -23,7 +23,11 @@ pub shared port Shared = SharedState<State>
 // What a client has yet to be sent. If `is_last` is set, its connection ends after that.
 pub data Outbox { text: Text = "", is_last: Bool = false }
 
-data Client { room: Name? = none, outbox: Outbox = Outbox {} }
+data Client {
+  room: Name? = none,
+  outbox: Outbox = Outbox {},
+  game_began: MonotonicTime? = none,  // when its latest game did
+}
 
 data OpenRoom { room: Room, backlog: Backlog }
 
@@ -81,7 +85,12 @@ pub fn State.leave(edit self, edit tx: Tx, id: ClientId) {
 pub fn State.obey(edit self, edit tx: Tx, id: ClientId, command: RoomCommand) {
   var mail = List<Letter>()
   name = @room_of(id)
-  @rooms.at_to_edit(name).room.obey(edit mail, id, command, Clock.monotonic())
+  now = Clock.monotonic()
+  @rooms.at_to_edit(name).room.obey(edit mail, id, command, now)
+  if command is :start(_) {
+    for person in @rooms.at(name).room.people() { @clients.at_to_edit(person.id).game_began = now }
+  }
+
   @deliver(edit tx, name, mail, sender: id)
 }
 
@@ -157,6 +166,8 @@ pub fn State.tell(edit self, edit tx: Tx, id: ClientId, text: Str) {
 }
 
 pub fn State.has_output(self, id: ClientId) -> Bool { not @clients.at(id).outbox.text.is_empty() }
+
+pub fn State.game_began(self, id: ClientId) -> MonotonicTime? { @clients.at(id).game_began }
 
 pub fn State.take_outbox(edit self, id: ClientId) -> Outbox {
   replace(edit @clients.at_to_edit(id).outbox, Outbox {})

@@ -9,6 +9,7 @@ import ./player { ClientId }
 import ./state { Shared, output_added }
 
 const max_line_size = 400
+const max_silence = 1h
 
 // Without this, a player could keep the server busy, or win by flooding the room until a rival fell
 // behind and was dropped.
@@ -27,7 +28,7 @@ const greeting = """
   """
 
 pub const options: listener.Options = listener.Options {
-  idle_timeout: 1h,
+  idle_timeout: max_silence,
   shutdown_timeout: 4s,
   files_per_connection: 0,
   memory_per_connection: 512 << 10,  // its input and output, and its share of a room
@@ -81,18 +82,40 @@ pub fn handle_connection(edit connection: listener.Connection) {
 // Skipping it in one go would hold back the client's news, and escape the pace.
 type Input = line(List<u8>) | too_long
 
-// Returns none if there's something to send first.
+// Returns none if there's no line yet, as when there's something to send first.
 fn next_input(edit connection: listener.Connection, id: ClientId) -> Input? {
   line = connection.read_line_or(
     max_line_size,
     output_added.derive(id),
     () => has_output(id),
-  ) catch :too_long {
-    connection.skip(max_line_size)
-    return :too_long
+  ) catch reason {
+    match reason {
+      :too_long => {
+        connection.skip(max_line_size)
+        return :too_long
+      }
+      :idle => {
+        wait_out_silence(edit connection, id)
+        return none
+      }
+      else => fail reason
+    }
   }
 
   :line(try line)
+}
+
+// The listener counts silence from the client's last input, but it starts afresh when a game
+// begins. This waits for input or output during what's left of that time, and fails if none is
+// left.
+fn wait_out_silence(edit connection: listener.Connection, id: ClientId) {
+  began = shared_state.read(Shared, state => state.game_began(id)) else fail listener.EndReason.idle
+  left = began + max_silence - Clock.monotonic()
+  if left <= 0s { fail listener.EndReason.idle }
+
+  connection.idle_timeout = forever  // It would still apply to a line that's unfinished.
+  _ = connection.wait_for_more_input_or(output_added.derive(id), left, () => has_output(id))
+  connection.idle_timeout = max_silence
 }
 
 // Reads ahead, and notes whether the client has hung up or sent too much. It waits for up to
