@@ -1,7 +1,7 @@
 import random
 import ./charts
 import ./game { Order }
-import ./lake { Direction }
+import ./lake { Direction, Square, square_name }
 
 // The bell tolls deep in the weed, creeps out and tolls again.
 fn escape() -> Recording {
@@ -27,6 +27,50 @@ test "a frame says which toll each hearing was" {
   expect escape().frame(4).ends_with("\nThe bell strikes toll b at D1.")
   expect escape().frame(6).ends_with("\nann hears toll b at 6.1, from the west.")
   expect escape().frame(8).ends_with("\nann hears toll a at 8.5, from the west, after a newer one!")
+}
+
+fn square(name: Str) -> Square {
+  List.filled_by(lake.area, each => square_name(each)).find(name) else panic("no such square")
+}
+
+// On stillwater, nobody moves until dawn.
+fn still_night(bell: Str, boats: [Str], always_tolls: Bool) -> Recording {
+  var played = game.new(charts.lakes[0], square(bell), boats.map(boat => square(boat)))
+  while played.outcome() is none {
+    played.order_bell(Order { acts: always_tolls })
+    played.play_turn()
+  }
+
+  Recording { played, bell: "ann", rowers: List.filled(boats.size, "bob") }
+}
+
+// The lines of a frame, from its map's first row on.
+fn rows(frame: Str) -> List<Text> { frame.lines()[3..].map(line => "{line}") }
+
+fn key(frame: Str) -> List<Text> {
+  rows(frame).filter(row => row.contains(" ring of turn ")).map(row => "{row[46..]}")
+}
+
+test "a key leaves out a ring that the bell covers, and goes on under the map" {
+  night = still_night("F12", ["K13", "A7", "U7", "K1"], always_tolls: true)
+  lines = List.filled_by(8, toll => "{Char(u8('a' + toll))} ring of turn {toll + 1}, from F12")
+  expect key(night.frame(7)) == lines[..6]
+  for turn in [7, 9] {
+    expect rows(night.frame(turn))[7..13].map(row => "{row[46..]}") == lines[..6]
+  }
+
+  margin = " ".repeat(46)
+  expect rows(night.frame(9))[13..16]
+    == [margin + lines[6], margin + lines[7], "The bell strikes toll i at F12."]
+}
+
+test "a key leaves out a ring that's still in the weed under the bell" {
+  night = still_night("P4", ["K1", "U7"], always_tolls: false)
+  for turn in [1, 2] { expect key(night.frame(turn)).is_empty() }
+  expect night.frame(1).ends_with("\nThe bell strikes toll a at P4.")
+  for turn in [3, 4] {
+    expect key(night.frame(turn)) == ["a ring of turn 1, from P4"]
+  }
 }
 
 test "any game replays in full, with each hearing once, and fits in 80 columns" (seed: u32) {
