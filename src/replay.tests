@@ -1,6 +1,7 @@
 import random
 import ./charts
 import ./game { Order }
+import ./helpers
 import ./lake { Direction, Square, square_name }
 
 // The bell tolls deep in the weed, creeps out and tolls again.
@@ -98,4 +99,29 @@ test "any game replays in full, with each hearing once, and fits in 80 columns" 
   expect frames.count(" hears toll ") == played.water.arrivals.size
   expect frames.count(" strikes toll ") == played.water.tolls.size
   expect frames.lines().all(line => line.size <= 80)
+}
+
+test "a key explains every ring on its map, oldest first, and no other" (seed: u32) {
+  var rng = random.new(seed)
+  boats = rng.between(1, 4)
+  chance_of_toll = rng.float()
+  var played = helpers.random_game(charts.lakes[rng.below(3)], boats, edit rng)
+  while played.outcome() is none {
+    helpers.order_at_random(edit played, chance_of_toll, edit rng)
+    played.play_turn()
+  }
+
+  recording = Recording { played, bell: "ann", rowers: List.filled(boats, "bob") }
+  var meanings = Map<u8, Text>()  // by letter, from the events so far
+  for turn in 0..=played.turn {
+    frame = recording.frame(turn)
+    if frame.cut_text("The bell strikes toll ").1 is some(strike) {
+      origin = strike["a at ".size..].cut('.').0
+      meanings[strike[0]] = "{strike[..1]} ring of turn {turn}, from {origin}"
+    }
+
+    map = rows(frame)[..lake.height].map(row => "{row[..44]}").join("")
+    drawn = Set.of(map.bytes.filter(mark => mark.is_letter())).keys().sorted()
+    expect key(frame) == drawn.map(mark => meanings.get(mark) else panic("it has been struck"))
+  }
 }
