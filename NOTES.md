@@ -27,6 +27,7 @@
 12. Someone who has hung up holds no place, name or turn for more than five seconds.
 13. While I keep reading, at 1 Mbit/s or more, nothing that other people send can throw me off the
     server.
+14. A replay's key explains every ring on its map, and no other.
 
 ## Other rules
 The `rules` command gives the game's numbers. Besides those:
@@ -60,6 +61,8 @@ The `rules` command gives the game's numbers. Besides those:
   name of a player who has left, or take the bell and keep it. No person can be put out.
 - Anyone in a room can start a game, which ends the last one's replay. A person has to take the bell
   afresh for each game. The replay shows a frame about every two seconds.
+- A frame's key lists its rings oldest first. Lines that don't fit beside the map go on under it, in
+  the same column, before the turn's events.
 - Commands and names ignore case. People's names are 1 to 16 letters or digits, and a line is at
   most 400 bytes, with no control characters. A bad line is refused, and the connection stays open.
 - Whoever makes a room is told how to play the computer. When a second person joins, the room is

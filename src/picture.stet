@@ -18,6 +18,8 @@ pub fn of_lake(chart: Lake) -> Picture {
 
 pub fn Picture.mark(edit self, square: Square, mark: Char) { @marks[square] = mark }
 
+pub fn Picture.shows(self, mark: Char) -> Bool { @marks.has(mark) }
+
 // Boats are numbered from 0 in the code, and from 1 for the players.
 pub fn Picture.mark_boat(edit self, square: Square, boat: Int) {
   @mark(square, Char(u8('1' + boat)))
@@ -40,10 +42,8 @@ pub fn ring(chart: Lake, toll: Toll, turn: Turn) -> List<Square> {
   squares
 }
 
-// Puts a line of the panel beside each row.
+// Puts a line of the panel beside each row. The rest go on under the map, in the same column.
 pub fn Picture.beside(self, panel: [Text]) -> Text {
-  require panel.size <= height
-
   var text = "  "
   for column in 0..width { text.add(" {lake.column_letter(column)}") }
   for row in 0..height {
@@ -51,6 +51,8 @@ pub fn Picture.beside(self, panel: [Text]) -> Text {
     for column in 0..width { text.add(" {@marks[lake.square_at(column, row)]}") }
     if panel.get(row) is some(line) and not line.is_empty() { text.add("  {line}") }
   }
+
+  for row in height..panel.size { text.add("\n{" ".repeat(2 + 2 * width)}  {panel[row]}") }
 
   text
 }

@@ -20,15 +20,9 @@ fn letter(toll: Int) -> Char { Char(u8('a' + toll)) }
 fn Recording.map(self, turn: Turn) -> Text {
   chart = @played.water.chart
   scene = @played.scenes[turn]
-  var drawing = picture.of_lake(chart), rings = List<Text>()
+  var drawing = picture.of_lake(chart)
   for number, toll in @played.water.tolls {
-    ring = picture.ring(chart, toll, turn)
-    for square in ring { drawing.mark(square, letter(number)) }
-    if not ring.is_empty() {
-      rings.push(
-        "{letter(number)} ring of turn {toll.struck_at / beats_per_turn}, from {square_name(toll.origin)}"
-      )
-    }
+    for square in picture.ring(chart, toll, turn) { drawing.mark(square, letter(number)) }
   }
 
   for earlier in @played.scenes[..turn] { drawing.mark(earlier.bell, '*') }
@@ -40,7 +34,16 @@ fn Recording.map(self, turn: Turn) -> Text {
 
   drawing.mark(scene.bell, '@')
   panel.extend(["@ the bell, at {square_name(scene.bell)}", "* its path", ""])
-  panel.extend(rings.last_items(lake.height - panel.size))
+
+  // Later marks can cover a whole ring, so the key is made from the finished map.
+  for number, toll in @played.water.tolls {
+    if drawing.shows(letter(number)) {
+      panel.push(
+        "{letter(number)} ring of turn {toll.struck_at / beats_per_turn}, from {square_name(toll.origin)}"
+      )
+    }
+  }
+
   drawing.beside(panel)
 }
 
