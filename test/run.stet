@@ -120,6 +120,45 @@ fn visit_and_hang_up(port: net.Port) {
   _ = join(port, "mere", "ann")
 }
 
+fn send_too_much(port: net.Port) {
+  var ann = join(port, "tarn", "ann"), bob = join(port, "tarn", "bob")
+  bob.socket.add("say bye\n" + "\n".repeat(1_000_000))
+  Net.shutdown(bob.socket)
+  sent = Clock.monotonic()
+  if not ann.read_until("bob leaves.").contains("<bob> bye") { panic("his burst was lost") }
+  if Clock.monotonic() - sent >= 5s { panic("he stayed too long") }
+  _ = bob.read_until("<bob> bye")
+  if bob.lines.read_line(1000) != "! You sent too much at once." { panic("he wasn't told why") }
+}
+
+// Ann reads at 1 Mbit/s, while a stranger comes and goes hundreds of times a second.
+fn flood_a_room(port: net.Port) {
+  var ann = join(port, "pool", "ann")
+  visit = "join pool pest\n" + "say {"x".repeat(396)}\n".repeat(38) + "quit\n"
+  _ = tasks.all(
+    () => {
+      var size = 0
+      while size < 200_000 {
+        line = ann.read_until("")
+        size += line.size
+        _ = tasks.sleep(8us * line.size)
+      }
+    },
+    () => {
+      end = Clock.monotonic() + 5s
+      while Clock.monotonic() < end {
+        pest = net.connect("127.0.0.1", port)
+        pest.add(visit)
+        while pest.next() is not none {}
+        _ = tasks.sleep(2ms)
+      }
+    },
+  )
+
+  ann.say("who")
+  _ = ann.read_until("Here: ann.")
+}
+
 // With only 400 files, a small server has 250 places.
 fn with_server<E>(port: net.Port, turn_seconds: Int, is_small: Bool = false, check: fn() fails E) {
   program = Env.get("PROGRAM") else panic("PROGRAM isn't set")
@@ -142,5 +181,9 @@ fn main() {
 
   with_server(port, 90, () => play_computers(port))
   with_server(port, 1, () => let_time_run_out(port))
-  with_server(port, 90, is_small: true, () => visit_and_hang_up(port))
+  with_server(port, 90, is_small: true, () => {
+    visit_and_hang_up(port)
+    send_too_much(port)
+    flood_a_room(port)
+  })
 }
