@@ -1,10 +1,9 @@
 # Notes
 
 ## Open questions
-- Should a boat be able to read everyone's log during a game? The ticket for `log` says that it shows
-  any player's, but the bell's squares and tolls, and another boat's hearings, would break rule 4.
-  The ticket doesn't name that rule, so it stands, and those are held back until the game is over
-  (see Logs, below).
+- Does rule 13 cover someone who has connected but has yet to send a line? When every place is
+  taken, a newcomer can take theirs, and they get `! The server is full.` We take it that they
+  aren't a player yet. Otherwise, connections that never say anything could keep the server full.
 
 ## Rules that must always hold
 1. My boat never hears the same toll twice.
@@ -106,7 +105,8 @@ Logs:
   ended it. A boat's line adds its hook's result, and then its hearings in the order of the news.
   The bell's adds whether it tolled, by choice or not.
 - A boat whose player has left lies still and goes on hearing, as in the replay.
-- During a game, a boat is refused the bell's log. It gets another boat's squares and hooks, but not
-  its hearings. From turn 1, a last line says that they're hidden, whether or not there are any.
+- Rule 4 outranks the log, so during a game a boat is refused the bell's. It gets another boat's
+  squares and hooks, but not its hearings. From turn 1, a last line says that they're hidden,
+  whether or not there are any.
 - The bell can read every log in full during a game, including what the boats have heard. Once the
   game is over, so can anyone in the room.

@@ -173,12 +173,14 @@ logs with the news and the replay, in random games.
 
 ## What's only tested
 Besides those above:
-- The three charts, the drawing of lots, the maps and wording that players see, and the replay.
+- The three charts, the drawing of lots, the maps and wording that players see, and the replay, with
+  its keys (rule 14).
 - Reading and parsing commands, and joining and leaving rooms.
 - How well computers play, how they're numbered, and which one a person replaces.
 - Keeping the boats' orders and the crew's talk from the bell.
-- Players who act at once, drop their connection, flood the server or stop reading. test/run.stet
-  plays a hundred full games at once on the built server.
+- Players who act at once, drop their connection, flood the server, stop reading or keep silent.
+  That covers rules 12 and 13, and all of Limits, above. test/run.stet plays a hundred full games at
+  once on the built server.
 
 ## What's checked at run time
 Some indexes and lookups, such as that a player is in their room's game, and that a lake has a dock

@@ -11,8 +11,7 @@ import ./state { Shared, output_added }
 const max_line_size = 400
 const max_silence = 1h
 
-// Without this, a player could keep the server busy, or win by flooding the room until a rival fell
-// behind and was dropped.
+// Without this, a player could keep the server busy, or add to their room's backlog without limit.
 const pace = BucketLimit { n: 5, per: 1s, burst: 40 }
 
 // A hang-up arrives behind all that the client has sent, so that has to be read ahead of the pace.
@@ -105,9 +104,8 @@ fn next_input(edit connection: listener.Connection, id: ClientId) -> Input? {
   :line(try line)
 }
 
-// The listener counts silence from the client's last input, but it starts afresh when a game
-// begins. This waits for input or output during what's left of that time, and fails if none is
-// left.
+// The listener has found the client silent for too long, but it doesn't know when their game began.
+// This waits for input or output during the time that they have left, and fails if they have none.
 fn wait_out_silence(edit connection: listener.Connection, id: ClientId) {
   began = shared_state.read(Shared, state => state.game_began(id)) else fail listener.EndReason.idle
   left = began + max_silence - Clock.monotonic()
