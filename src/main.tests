@@ -1043,6 +1043,16 @@ test "a player who closes only their sending side is answered first" with scenar
   })
 }
 
+test "a long burst is obeyed in full, though its sender has closed" with scenarios {
+  with_server(() => {
+    bob = seat_bob_as_bell()
+    said = each(11, 38)
+    expect Net.write(bob, long_line.repeat(said)) is :sent
+    Net.close(bob)
+    expect receive_until("ann", "bob leaves.").count("<bob> x") == said
+  })
+}
+
 test "a turn doesn't wait for a boat that has hung up with lines unread" with scenarios {
   with_server(() => {
     _ = start_game(["ann", "bob", "cat"])

@@ -58,13 +58,17 @@ pub fn handle_connection(edit connection: listener.Connection) {
     connection.mark_idle()
     now = Clock.monotonic()
     if allowance.remaining(pace, now) == 0 {
-      if session.parting is some(parting) { fail parting.reason }
       session.watch(edit connection, allowance.time_until_refill(pace, now))
+      if session.parting is some(parting) { fail parting.reason }
       continue
     }
 
     input = next_input(edit connection, session.id) else continue
     _ = allowance.try_take(pace, Clock.monotonic())
+
+    // An answer to a client that has closed resets the connection, and may lose its unread lines.
+    if connection.buffered_size() > 0 { session.read_ahead(edit connection, 0s) }
+
     was_skipping = replace(edit is_skipping, input is :too_long)
     if was_skipping { continue }
 
@@ -116,9 +120,15 @@ fn wait_out_silence(edit connection: listener.Connection, id: ClientId) {
   connection.idle_timeout = max_silence
 }
 
-// Reads ahead, and notes whether the client has hung up or sent too much. It waits for up to
-// `timeout`, or until there's something to send.
+// Reads ahead for a client whose lines are being held up, and notes if it has sent too much.
 fn Session.watch(edit self, edit connection: listener.Connection, timeout: Duration) {
+  @read_ahead(edit connection, timeout)
+  if connection.buffered_size() > max_unread_size { @part(:too_long) }
+}
+
+// Buffers the client's input, and notes if it has hung up. It waits for up to `timeout`, or until
+// there's something to send.
+fn Session.read_ahead(edit self, edit connection: listener.Connection, timeout: Duration) {
   if @parting is not none { return }
 
   // A wait that's over before it begins reads nothing, so a mere look mustn't stop for output.
@@ -130,11 +140,13 @@ fn Session.watch(edit self, edit connection: listener.Connection, timeout: Durat
     :peer_closed
   }
 
-  deadline = Clock.monotonic() + parting_time
-  if connection.buffered_size() > max_unread_size {
-    @parting = Parting { reason: :too_long, deadline }
-  } else if woke is :peer_closed {
-    @parting = Parting { reason: :closed, deadline }
+  if woke is :peer_closed { @part(:closed) }
+}
+
+fn Session.part(edit self, reason: listener.EndReason) {
+  @parting = Parting {
+    reason,
+    deadline: @parting?.deadline else (Clock.monotonic() + parting_time),
   }
 }
 
