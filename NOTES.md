@@ -1,10 +1,5 @@
 # Notes
 
-## Open questions
-- Does rule 13 cover someone who has connected but has yet to send a line? When every place is
-  taken, a newcomer can take theirs, and they get `! The server is full.` We take it that they
-  aren't a player yet. Otherwise, connections that never say anything could keep the server full.
-
 ## Rules that must always hold
 1. My boat never hears the same toll twice.
 2. I never hear a toll sooner than the quickest water path allows, and I do hear it once it's here.
@@ -73,6 +68,8 @@ The `rules` command gives the game's numbers. Besides those:
   backlog (see Limits in README.md), or when they have taken none of it for a minute.
 - A busy room refuses every newcomer, and not just whoever made it busy. Any other reason to refuse
   a join is given first.
+- Someone who has yet to send a line isn't a player, so rule 13 doesn't cover them. On a full server
+  they may lose their place to a newcomer, and they're then told `! The server is full.`
 - A player is disconnected after an hour's silence. The hour starts afresh for everyone in a game
   when it begins, and nothing else that others do restarts it.
 
