@@ -1375,3 +1375,124 @@ test "a player is cut off an hour after they last typed or a game of theirs bega
     expect receive("ann").contains(silent_too_long)
   })
 }
+
+test "a turn can't be set to no time, or to over half an hour" with scenarios {
+  with_server(() => {
+    ended = scenarios.run_command("--listen 127.0.0.1:8091 --turn-seconds {each(0, 1801)}")
+    expect ended.exit_code == 2 and ended.stderr == "error: --turn-seconds must be 1 to 1800\n"
+  })
+}
+
+test "a turn can be set to half an hour" with scenarios {
+  scenarios.run(main, settings: ["--listen", "127.0.0.1:8090", "--turn-seconds", "1800"], () => {
+    for screen in start_game(["ann", "bob"]) { expect screen.contains("Turn 1 of 24, 1800s left.") }
+  })
+}
+
+test "a server whose port is in use exits with 1" with scenarios {
+  with_server(() => {
+    expect scenarios.run_command("--listen 127.0.0.1:8090").exit_code == 1
+  })
+}
+
+test "before joining, a command that's incomplete or out of place is explained" with scenarios {
+  with_server(() => {
+    _ = receive("ann")
+    for (line, reason) in [
+      ("leave", "You aren't in a room. Type: join ROOM NAME"),
+      ("join mere", "Type: join ROOM NAME"),
+      ("row", "Which way? Add a direction, such as n or se."),
+      ("row up", "A direction is n, ne, e, se, s, sw, w or nw."),
+      ("replay last", "Type: replay [TURN]"),
+    ] {
+      expect send("ann", line) == "! {reason}\n"
+    }
+  })
+}
+
+test "nothing that follows quit is obeyed" with scenarios {
+  with_server(() => {
+    gather("mere", ["ann", "bob"])
+    reply = write_bytes("bob", "quit\nsay hello\n", 1s)
+    expect reply.bytes().utf8_lossy() == "Goodbye.\n" and reply.is_closed()
+    expect receive("ann") == "bob leaves.\n"
+  })
+}
+
+test "a full room refuses a computer bell for being full, until a person has the bell"
+    with scenarios {
+  with_server(() => {
+    gather_computers(["boat", "boat", "boat", "boat"])
+    expect send("ann", "bot bell") == "! That room is full.\n"
+    for _ in 0..2 { expect send("ann", "bell") == "ann will be the bell.\n" }
+    expect send("ann", "bot bell") == "! ann has taken the bell.\n"
+  })
+}
+
+// Starts a game on stillwater, with ann as the bell at P4 and bob at K1.
+fn start_at_p4() {
+  gather("mere", ["ann", "bob"])
+  _ = send("ann", "bell")
+  for lot in [0, 26] { Random.below.answer_next(lot) }  // a dock, and a hiding place
+  expect send("ann", "start stillwater").contains("you, at P4")
+  _ = receive("bob")
+}
+
+test "a game that ends before turn 1 has a turn 0, and its log goes with the name" with scenarios {
+  with_server(() => {
+    start_at_p4()
+    _ = send("ann", "leave")
+    expect receive("bob").contains("The boats win!")
+    expect send("bob", "replay 1") == "! The replay has turns 0 to 0.\n"
+    expect send("another", "join mere ann").contains("ann joins.")
+    expect send("another", "log") == "== Log of ann ==\nTurn 0: P4.\n"
+  })
+}
+
+test "a busy room gives any other reason first, and its players hear of no refusal" with scenarios {
+  with_server(() => {
+    gather("mere", ["ann"])
+    _ = receive("bob")
+    keep_visiting("join mere pest\n{long_line.repeat(38)}", 400ms)
+    expect send("bob", "join mere ann\njoin mere bob") == "! That name is taken there.\n{too_busy}"
+
+    // All that she has been sent since she joined is about the stranger.
+    seen = scenarios.write_bytes_until("ann", "", 1s, _ => false).bytes().utf8_lossy()
+    expect seen.ends_with("pest leaves.\n") and not seen.contains("bob")
+    expect seen.count("ann joins") == 0 and seen.count("!") == 0
+  })
+}
+
+// Each ring that's drawn on a screen's map, as its mark and its square.
+fn rings_on(screen: Str) -> List<Text> {
+  rows = screen.lines().last_items(lake.height + 1)
+  List.filled_by(lake.area, square => Square(square)).filter_map(square => {
+    mark = rows[lake.row_of(square)][3 + 2 * lake.column_of(square)]
+    if mark is 'o' | 'O' { "{Char(mark)} at {square_name(square)}" } else { none }
+  })
+}
+
+test "the bell sees no ring until its toll has crossed a square of weed" with scenarios {
+  with_server(() => {
+    start_at_p4()
+    around = ["O3", "P3", "Q3", "O4", "Q4", "O5", "P5", "Q5"].map(name => "O at {name}")
+    for turn in 1..=3 {
+      _ = send("bob", "wait")
+      expect rings_on(send("ann", "wait")) == if turn == 3 { around } else { [] }
+    }
+  })
+}
+
+test "a player whose slowed leave is obeyed after a game began has an hour from then"
+    with scenarios {
+  with_server(() => {
+    gather("mere", ["ann", "bob"])
+    _ = send("ann", "\n".repeat(90) + "leave")
+    _ = send("bob", "start")
+    expect scenarios.becomes_true(15s, () => receive("ann").contains("You leave mere."))
+    wait(1h - 2s, jumps: 10)
+    expect receive("ann") == ""
+    wait(2s)
+    expect receive("ann") == silent_too_long
+  })
+}

@@ -1,6 +1,7 @@
 // Runs the built server on real sockets and a real clock. A hundred full rooms play the longest
 // game at once, with a toll in every turn. A hundred more play against four computer boats
-// each, and then one room lets a turn run out of time. Last, strangers misbehave on a small server.
+// each, and then one room lets a turn run out of time. Last, a small server is filled, and
+// strangers misbehave on another.
 import exec
 import net
 import settings
@@ -8,12 +9,17 @@ import tasks
 import server/listener
 
 const room_count = 100
+const small_server_places = 250
 
 type Player { socket: net.Conn, lines: listener.Connection }
 
-fn connect(port: net.Port) -> Player {
+fn dial(port: net.Port) -> Player {
   socket = net.connect("127.0.0.1", port)
-  var player = Player { lines: listener.wrap_outgoing(socket.id(), 30s), socket }
+  Player { lines: listener.wrap_outgoing(socket.id(), 30s), socket }
+}
+
+fn connect(port: net.Port) -> Player {
+  var player = dial(port)
   _ = player.read_until("Type join ROOM NAME")
   player
 }
@@ -113,6 +119,33 @@ fn let_time_run_out(port: net.Port) {
   _ = bob.read_until("Turn 2 of 24")
 }
 
+// Only a client that has yet to send a line loses its place to a newcomer.
+fn fill_the_server(port: net.Port) {
+  var players = List.filled_by(small_server_places - 1, number => join(port, "f{number}", "ann"))
+  var silent = connect(port)
+  _ = tasks.sleep(6s)
+  var newcomer = connect(port)
+  expect_turned_away(edit silent)
+
+  newcomer.say("help")
+  _ = newcomer.read_until("leave, quit")
+  _ = tasks.sleep(6s)
+  var next = dial(port)
+  expect_turned_away(edit next)
+
+  players.push(newcomer)
+  for edit player in players {
+    player.say("rules")
+    _ = player.read_until("One player is a sunken bell")
+  }
+}
+
+fn expect_turned_away(edit client: Player) {
+  if client.lines.read_line(1000) != "! The server is full." { panic("it wasn't told why") }
+  _ = client.lines.read_line(1000) catch :closed { return }
+  panic("it wasn't disconnected")
+}
+
 // There are more visits than the server has places.
 fn visit_and_hang_up(port: net.Port) {
   for _ in 0..300 { connect(port).socket.add("\n".repeat(20_000)) }
@@ -159,7 +192,7 @@ fn flood_a_room(port: net.Port) {
   _ = ann.read_until("Here: ann.")
 }
 
-// With only 400 files, a small server has 250 places.
+// A small server may open only 400 files, which gives it `small_server_places`.
 fn with_server<E>(port: net.Port, turn_seconds: Int, is_small: Bool = false, check: fn() fails E) {
   program = Env.get("PROGRAM") else panic("PROGRAM isn't set")
   limit = if is_small { "ulimit -n 400; " } else { "" }
@@ -181,6 +214,7 @@ fn main() {
 
   with_server(port, 90, () => play_computers(port))
   with_server(port, 1, () => let_time_run_out(port))
+  with_server(port, 90, is_small: true, () => fill_the_server(port))
   with_server(port, 90, is_small: true, () => {
     visit_and_hang_up(port)
     send_too_much(port)
