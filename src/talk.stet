@@ -1,18 +1,15 @@
 // Handles one connection: it obeys each line, and sends whatever reaches the client's outbox.
 import net
-import rate_limit { Bucket, BucketLimit }
 import shared_state
 import tasks
 import server/listener
 import ./command { Refusal, refusal }
+import ./connection/lines { Assembler, Line }
+import ./connection/outbox
+import ./connection/pace { Pace }
+import ./connection/silence
 import ./player { ClientId }
-import ./state { Shared, output_added }
-
-const max_line_size = 400
-const max_silence = 1h
-
-// Without this, a player could keep the server busy, or add to their room's backlog without limit.
-const pace = BucketLimit { n: 5, per: 1s, burst: 40 }
+import ./state { Shared }
 
 // A hang-up arrives behind all that the client has sent, so that has to be read ahead of the pace.
 // This limit must stay under the 64 KB that `Connection.wait_for` will read.
@@ -27,7 +24,7 @@ const greeting = """
   """
 
 pub const options: listener.Options = listener.Options {
-  idle_timeout: max_silence,
+  idle_timeout: silence.limit,
   shutdown_timeout: 4s,
   files_per_connection: 0,
   memory_per_connection: 512 << 10,  // its input and output, and its share of a room
@@ -39,85 +36,52 @@ pub const options: listener.Options = listener.Options {
 data Parting { reason: listener.EndReason, deadline: MonotonicTime }
 
 // However the connection ends, even in a panic, its Session is dropped, and that runs the cleanup.
-unique type Session { id: ClientId, parting: Parting? = none } cleanup disconnect(id)
+unique type Session { id: ClientId, pace: Pace, assembler: Assembler, parting: Parting? = none }
+  cleanup disconnect(id)
+
+fn connect() -> Session {
+  id = shared_state.change(Shared, (state, _) => state.connect())
+  Session { id, pace: pace.new(Clock.monotonic()), assembler: lines.assembler() }
+}
 
 fn disconnect(id: ClientId) {
   shared_state.change(Shared, (state, tx) => state.disconnect(edit tx, id))
 }
 
 pub fn handle_connection(edit connection: listener.Connection) {
-  var session = Session { id: shared_state.change(Shared, (state, _) => state.connect()) }
-  tell(session.id, greeting)
-  var allowance = Bucket.full(pace, Clock.monotonic())
-  var is_skipping = false  // whether the line that's arriving has been refused as too long
+  var session = connect()
+  outbox.tell(session.id, greeting)
   loop {
-    outbox = shared_state.change(Shared, (state, _) => state.take_outbox(session.id))
-    session.send(edit connection, outbox.text)
-    if outbox.is_last { return }
+    output = outbox.collect(session.id)
+    session.send(edit connection, output.text)
+    if output.is_last { return }
 
     connection.mark_idle()
-    now = Clock.monotonic()
-    if allowance.remaining(pace, now) == 0 {
-      session.watch(edit connection, allowance.time_until_refill(pace, now))
-      if session.parting is some(parting) { fail parting.reason }
-      continue
-    }
-
-    input = next_input(edit connection, session.id) else continue
-    _ = allowance.try_take(pace, Clock.monotonic())
-
-    // An answer to a client that has closed resets the connection, and may lose its unread lines.
-    if connection.buffered_size() > 0 { session.read_ahead(edit connection, 0s) }
-
-    was_skipping = replace(edit is_skipping, input is :too_long)
-    if was_skipping { continue }
-
-    next = obey(session.id, input) catch Refusal(refused) {
-      tell(session.id, "! {refused.reason}")
-      continue
-    }
-
-    if next is :hang_up { return session.send(edit connection, "Goodbye.\n") }
+    line = session.next_line(edit connection) else continue
+    if answer(session.id, line) is :hang_up { return session.send(edit connection, "Goodbye.\n") }
   }
 }
 
-// A line that's too long comes as one or more of `too_long`, and then a `line` that holds its end.
-// Skipping it in one go would hold back the client's news, and escape the pace.
-type Input = line(List<u8>) | too_long
-
-// Returns none if there's no line yet, as when there's something to send first.
-fn next_input(edit connection: listener.Connection, id: ClientId) -> Input? {
-  line = connection.read_line_or(
-    max_line_size,
-    output_added.derive(id),
-    () => has_output(id),
-  ) catch reason {
-    match reason {
-      :too_long => {
-        connection.skip(max_line_size)
-        return :too_long
-      }
-      :idle => {
-        wait_out_silence(edit connection, id)
-        return none
-      }
-      else => fail reason
-    }
+// Waits for a line to answer. It often returns none, as when there's something to send first.
+fn Session.next_line(edit self, edit connection: listener.Connection) -> Line? {
+  if @pace.delay(Clock.monotonic()) is some(delay) {
+    @watch(edit connection, delay)
+    if @parting is some(parting) { fail parting.reason }
+    return none
   }
 
-  :line(try line)
-}
+  arrived = lines.read_piece(edit connection, @id) catch :idle {
+    silence.wait_out(edit connection, @id)
+    return none
+  }
 
-// The listener has found the client silent for too long, but it doesn't know when their game began.
-// This waits for input or output during the time that they have left, and fails if they have none.
-fn wait_out_silence(edit connection: listener.Connection, id: ClientId) {
-  began = shared_state.read(Shared, state => state.game_began(id)) else fail listener.EndReason.idle
-  left = began + max_silence - Clock.monotonic()
-  if left <= 0s { fail listener.EndReason.idle }
+  piece = try arrived
+  @pace.count_line(Clock.monotonic())
 
-  connection.idle_timeout = forever  // It would still apply to a line that's unfinished.
-  _ = connection.wait_for_more_input_or(output_added.derive(id), left, () => has_output(id))
-  connection.idle_timeout = max_silence
+  // An answer to a client that has closed resets the connection, and may lose its unread lines.
+  if connection.buffered_size() > 0 { @read_ahead(edit connection, 0s) }
+
+  @assembler.add(piece)
 }
 
 // Reads ahead for a client whose lines are being held up, and notes if it has sent too much.
@@ -133,9 +97,9 @@ fn Session.read_ahead(edit self, edit connection: listener.Connection, timeout: 
 
   // A wait that's over before it begins reads nothing, so a mere look mustn't stop for output.
   woke = connection.wait_for(
-    output_added.derive(@id),
+    outbox.alert(@id),
     timeout,
-    () => timeout > 0s and has_output(@id),
+    () => timeout > 0s and outbox.has_output(@id),
   ) catch :aborted {
     :peer_closed
   }
@@ -170,28 +134,28 @@ fn Session.send(edit self, edit connection: listener.Connection, text: Str) {
 
 type Next = carry_on | hang_up
 
-fn obey(id: ClientId, input: Input) -> Next {
-  :line(line) = input else fail refusal("A line can't be over {max_line_size} bytes.")
-  if line.trim().is_empty() { return :carry_on }
-  match command.parse(line) {
+fn answer(id: ClientId, line: Line) -> Next {
+  obey(id, line) catch Refusal(refused) {
+    outbox.tell(id, "! {refused.reason}")
+    :carry_on
+  }
+}
+
+fn obey(id: ClientId, line: Line) -> Next {
+  :whole(bytes) = line else fail refusal("A line can't be over {lines.max_size} bytes.")
+  if bytes.trim().is_empty() { return :carry_on }
+  match command.parse(bytes) {
     :join(room, name) =>
       shared_state.change(Shared, (state, tx) => state.join(edit tx, id, room, name))
     :leave => shared_state.change(Shared, (state, tx) => state.leave(edit tx, id))
     :in_room(what) => shared_state.change(Shared, (state, tx) => state.obey(edit tx, id, what))
-    :help => tell(id, command.help)
-    :rules => tell(id, command.rules)
+    :help => outbox.tell(id, command.help)
+    :rules => outbox.tell(id, command.rules)
     :quit => return :hang_up
   }
 
   :carry_on
 }
-
-// Replies go through the outbox too, so that they stay in order with the room's news.
-fn tell(id: ClientId, text: Str) {
-  shared_state.change(Shared, (state, tx) => state.tell(edit tx, id, text))
-}
-
-fn has_output(id: ClientId) -> Bool { shared_state.read(Shared, state => state.has_output(id)) }
 
 // The listener calls this whenever a connection ends, unless handle_connection returned normally.
 pub fn send_goodbye(socket: net.Conn, reason: listener.EndReason) {
