@@ -198,4 +198,5 @@ and tested in random games. If a check fails, the change is dropped and nothing 
 | player, round, playback, room | people and computers, and a game, a replay and a room with their players |
 | secrecy/ | the proofs that a boat is told nothing hidden, and that a computer uses nothing hidden |
 | backlog | how much a room has been sent lately |
-| command, talk, state, main | the protocol, a connection, what connections share, and startup |
+| command, talk, state, main | the protocol, a connection's life, what connections share, and startup |
+| connection/ | a connection's outbox, and its limits: pace, lines, silence, parting and sending |
