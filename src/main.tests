@@ -1,49 +1,19 @@
 // These tests run the real main on a simulated network and clock, so a wait takes no time and a
 // race can be repeated. Each connection is named after its player.
 import net
-import random
 import tasks
-import server/scenarios { checkpoint, close, send_sigterm, wait, write_bytes }
+import server/scenarios {
+  becomes_true, checkpoint, close, run_command, send_sigterm, wait, write_bytes,
+}
 import ./charts
 import ./lake { Direction, Square, square_name }
 import ./sound
-
-const wait_for_friends = "Wait for friends, or type bot bell or bot boat to play the computer."
-
-fn with_server(scenario: fn()) {
-  scenarios.run(main, settings: ["--listen", "127.0.0.1:8090"], scenario)
+import ./scenarios/clients {
+  LineKind, PieceSize, RunLength, after_each, connect, drain, gather, long_line, receive,
+  receive_until, seat_bob, send, text_of, type_and_listen, type_text, wait_for_friends, with_server,
 }
-
-// Sends a line, and returns what has arrived since the player last looked.
-fn send(player: Str, line: Str) -> Text {
-  write_bytes(player, "{line}\n", 200ms).bytes().utf8_lossy()
-}
-
-fn receive(player: Str) -> Text { write_bytes(player, "", 200ms).bytes().utf8_lossy() }
-
-// Puts the players in a room, with nothing left to read.
-fn gather(room: Str, players: [Str]) {
-  for player in players {
-    expect send(player, "join {room} {player}").contains("{player} joins.")
-  }
-
-  for player in players { _ = receive(player) }
-}
-
-// Starts a game on stillwater with the first player as the bell, and returns what each is shown.
-fn start_game(players: [Str]) -> List<Text> {
-  gather("mere", players)
-  _ = send(players[0], "bell")
-  first = send(players[0], "start stillwater")
-  [first] + players[1..].map(player => receive(player))
-}
-
-// The square whose name follows the last `label` on a screen.
-fn square_after(screen: Str, label: Str) -> Square {
-  rest = screen.split_text(label).last() else panic("a split has a part")
-  name = rest.split_in(ascii_set(",\n")).first() else panic("a split has a part")
-  List.filled_by(lake.area, square => square_name(square)).find(name)
-    else panic("no square after {label}")
+import ./scenarios/games {
+  gather_computers, play_at_random, square_after, start_at_p4, start_game, wait_out_game,
 }
 
 // The first step of the quickest way across stillwater.
@@ -78,13 +48,11 @@ test "a boat hears of the turn while it's partway through a line that's too long
   with_server(() => {
     _ = start_game(["ann", "bob"])
     _ = send("bob", "wait")
-    _ = write_bytes("bob", "say {"x".repeat(500)}", 200ms)
+    _ = type_text("bob", "say {"x".repeat(500)}")
     _ = send("ann", "wait")
     expect receive("bob").contains("== Turn 1 ==")
   })
 }
-
-type PieceSize = Int where 1 <= it <= 900
 
 table Ending | characters: Str {
   unfinished | ""
@@ -101,7 +69,7 @@ test "however a player's lines are split, news reaches them, and each line gets 
     for number, (size, ending) in pieces {
       piece = "x".repeat(size) + ending.characters
       typed += piece
-      seen += write_bytes("bob", piece, 200ms).bytes().utf8_lossy()
+      seen += type_text("bob", piece)
       _ = send("ann", "say {number}")
       seen += receive("bob")
       expect seen.contains("<ann> {number}\n")
@@ -292,35 +260,6 @@ test "each boat hears each toll once, at its own time, and dawn ends the game" w
       expect heard.join(" ") == due.map(at => "{at / 10}.{at % 10}").join(" ")
     }
   })
-}
-
-// What follows each `label`, up to the end of its line.
-fn after_each(text: Str, label: Str) -> List<Text> {
-  text.lines().filter_map(line => line.cut_text(label).1.map(rest => "{rest}"))
-}
-
-// Plays a game of random orders, some of them illegal, and returns all that each player was sent.
-fn play_at_random(players: [Str], seed: u32) -> List<Text> {
-  var rng = random.new(seed), seen = start_game(players)
-  while not seen[0].contains(" win") {
-    for number, player in players {
-      ways = rng.sample(Direction.all, 2).map(direction => "{direction.name}")
-      order = if number == 0 {
-        "{if rng.chance(0.5) { "toll" } else { "creep" }} {ways[0]}"
-      } else {
-        if rng.chance(0.1) { "hook {ways[0]}" } else { "row {ways.join(" ")}" }
-      }
-
-      reply = send(player, order)
-      seen[number] += reply
-      if reply.contains("\n! ") or reply.starts_with("! ") { seen[number] += send(player, "wait") }
-    }
-
-    seen[0] += receive(players[0])
-  }
-
-  for number, player in players { seen[number] += receive(player) }
-  seen
 }
 
 // The replay says what really happened, so each boat's night is checked against it.
@@ -518,19 +457,7 @@ test "a flood of blank lines, or of lines that are too long, is slowed too" with
   })
 }
 
-type LineKind = blank | spaces(PieceSize) | talk | nonsense(PieceSize) | control
-type RunLength = Int where 1 <= it <= 60
 type Flood = List<(LineKind, RunLength)> where it.size <= 4
-
-fn LineKind.line(self) -> Text {
-  match self {
-    :blank => ""
-    :spaces(size) => " ".repeat(size)
-    :talk => "say hi"
-    :nonsense(size) => "x".repeat(size)
-    :control => "\u{7}"
-  }
-}
 
 test "whatever a player sends, it's read at five lines a second after the first 40" (flood: Flood)
     with scenarios {
@@ -544,7 +471,7 @@ test "whatever a player sends, it's read at five lines a second after the first 
 
       // Each run is sent by itself, since a scene gives up on a write that's held up for 30 s.
       typed = "{line}\n".repeat(count) + "help\n"
-      _ = scenarios.write_bytes_until("ann", typed, 60s, reply => reply.bytes().contains("quit"))
+      _ = type_and_listen("ann", typed, 60s, until: "quit")
 
       // A write returns 100 ms after its reply, and one more line would take 200 ms.
       expect due <= Clock.monotonic() - start < due + 200ms
@@ -557,7 +484,7 @@ test "a player who stops reading is dropped, and holds nobody up" with scenarios
     _ = start_game(["ann", "bob", "cat"])
     var seen = ""
     for _ in 0..500 {
-      seen += send("bob", "say {"x".repeat(390)}")
+      seen += type_text("bob", long_line)
       _ = receive("ann")
     }
 
@@ -577,12 +504,6 @@ test "the rules and the help can be read before joining" with scenarios {
       line => help.contains("\n{line} ")
     )
   })
-}
-
-// Ann is left alone in the room with these computers, and with nothing to read.
-fn gather_computers(sides: [Str]) {
-  gather("mere", ["ann"])
-  for side in sides { expect send("ann", "bot {side}").contains(" joins.") }
 }
 
 test "a person plays a whole game against a computer bell, and then dismisses it" with scenarios {
@@ -613,18 +534,6 @@ test "a person plays a whole game against a computer bell, and then dismisses it
     _ = send("ann", "bot boat")
     expect send("ann", "replay 24") == last_frame
   })
-}
-
-// Ann, the only person, waits until the game is over. Returns all that she was sent.
-fn wait_out_game() -> Text {
-  var seen = ""
-  while not seen.contains(" win") {
-    reply = send("ann", "wait")
-    expect reply.count("== Turn") == 1
-    seen += reply
-  }
-
-  seen
 }
 
 test "computers take the lowest free number, fill the room and never draw the bell" with scenarios {
@@ -734,7 +643,7 @@ test "nobody replaces a computer bell, or a computer that's in a game" with scen
 }
 
 test "with computers on both sides, only people are waited for, late or talked to" with scenarios {
-  scenarios.run(main, settings: ["--listen", "127.0.0.1:8090", "--turn-seconds", "2"], () => {
+  with_server(turn_seconds: 2, () => {
     gather_computers(["bell"])
     gather("mere", ["bob"])
     _ = send("bob", "bot boat")
@@ -766,12 +675,8 @@ const nobody = "! Nobody of that name played in this game.\n"
 
 // Starts a game on stillwater, with ann as the bell at P4, bob at K1 and cat at U7.
 fn start_logged_game() {
-  gather("mere", ["ann", "bob", "cat"])
-  _ = send("ann", "bell")
-  for lot in [0, 1, 22] { Random.below.answer_next(lot) }  // two docks, and a hiding place
-  opening = send("ann", "start stillwater")
+  opening = start_game(["ann", "bob", "cat"], lots: [0, 1, 22])[0]
   expect ["you, at P4", "bob at K1", "cat at U7"].all(piece => opening.contains(piece))
-  for player in ["bob", "cat"] { _ = receive(player) }
 }
 
 const logged_orders = [
@@ -991,40 +896,11 @@ test "players who read their logs as they give their orders each get their own" 
   })
 }
 
-// A scene's named connections can't close one side or read slowly, so such a client uses a socket.
-fn connect() -> net.Conn {
-  :ok(socket) = Net.connect("127.0.0.1", scenarios.port) else panic("the server is listening")
-  socket
-}
-
-// Reads until the connection ends or goes quiet.
-fn read_all(socket: net.Conn) -> Text {
-  var bytes = List<u8>()
-  while tasks.limit_waits(100ms, () => Net.read(socket, edit bytes, 1 << 16)) is :ok(_) {}
-  bytes.utf8_lossy()
-}
-
-// Returns all that the player is sent until `wanted` comes, or for five seconds if it doesn't.
-fn receive_until(player: Str, wanted: Str) -> Text {
-  scenarios
-    .write_bytes_until(player, "", 5s, reply => reply.bytes().contains(wanted))
-    .bytes()
-    .utf8_lossy()
-}
-
-// Bob joins Ann's room on a socket, and takes the bell.
-fn seat_bob_as_bell() -> net.Conn {
-  gather("mere", ["ann"])
-  bob = connect()
-  expect Net.write(bob, "join mere bob\nbell\n") is :sent
-  expect receive("ann").ends_with("bob will be the bell.\n")
-  expect read_all(bob).ends_with("bob will be the bell.\n")
-  bob
-}
-
 test "a player who hangs up with lines unread gives up their name and the bell" with scenarios {
   with_server(() => {
-    bob = seat_bob_as_bell()
+    bob = seat_bob()
+    expect Net.write(bob, "bell\n") is :sent
+    expect receive("ann") == "bob will be the bell.\n" and drain(bob) == "bob will be the bell.\n"
     _ = tasks.limit_waits(1s, () => Net.write(bob, "\n".repeat(each(20_000, 1_000_000))))
     Net.close(bob)
     expect receive_until("ann", "bob leaves.") == "bob leaves.\n"
@@ -1035,17 +911,17 @@ test "a player who hangs up with lines unread gives up their name and the bell" 
 
 test "a player who closes only their sending side is answered first" with scenarios {
   with_server(() => {
-    bob = seat_bob_as_bell()
+    bob = seat_bob()
     expect Net.write(bob, "say bye\nwho\n") is :sent
     Net.shutdown(bob)
     expect receive_until("ann", "bob leaves.") == "<bob> bye\nbob leaves.\n"
-    expect read_all(bob) == "<bob> bye\nHere: ann, bob (bell).\n"
+    expect drain(bob) == "<bob> bye\nHere: ann, bob.\n"
   })
 }
 
 test "a long burst is obeyed in full, though its sender has closed" with scenarios {
   with_server(() => {
-    bob = seat_bob_as_bell()
+    bob = seat_bob()
     said = each(11, 38)
     expect Net.write(bob, long_line.repeat(said)) is :sent
     Net.close(bob)
@@ -1056,15 +932,13 @@ test "a long burst is obeyed in full, though its sender has closed" with scenari
 test "a turn doesn't wait for a boat that has hung up with lines unread" with scenarios {
   with_server(() => {
     _ = start_game(["ann", "bob", "cat"])
-    _ = write_bytes("bob", "\n".repeat(5000), 200ms)
+    _ = type_text("bob", "\n".repeat(5000))
     close("bob")
     seen = send("ann", "wait") + send("cat", "wait")
     wait(4s)
     expect (seen + receive("ann") + receive("cat")).count("== Turn 1 ==") == 2
   })
 }
-
-const long_line = "say {"x".repeat(396)}\n"
 
 type HangUp = close | close_sending_side | reset
 type TalkCount = Int where 0 <= it <= 30
@@ -1078,7 +952,7 @@ test "whoever hangs up is gone within five seconds, and their burst is obeyed fi
   how: HangUp,
 ) with scenarios {
   with_server(() => {
-    bob = seat_bob_as_bell()
+    bob = seat_bob()
     if has_stopped_reading {
       expect Net.write(bob, "rules\n".repeat(62)) is :sent  // The answers fill his connection.
       wait(15s)
@@ -1106,14 +980,14 @@ test "whoever hangs up is gone within five seconds, and their burst is obeyed fi
 
 test "a client may get 60 KB ahead of the pace, and no further" with scenarios {
   with_server(() => {
-    bob = seat_bob_as_bell()
+    bob = seat_bob()
     excess = each(0, 1)
     burst = long_line.repeat(40)
     wait(1s)
     _ = Net.write(bob, burst + "x".repeat((60 << 10) + excess))
     wait(1s)
     expect receive("ann").count("<bob> x") == 40
-    expect read_all(bob).ends_with("! You sent too much at once.\n") == (excess == 1)
+    expect drain(bob).ends_with("! You sent too much at once.\n") == (excess == 1)
     expect send("ann", "who").contains("bob") == (excess == 0)
   })
 }
@@ -1136,7 +1010,7 @@ test "a bell whose lines are being slowed is sent all of the boats' talk" with s
     seen = tasks.map(players, player => {
       if player != "ann" { _ = tasks.sleep(20ms) }
       typed = if player == "ann" { "\n".repeat(45) } else { long_line.repeat(40) }
-      scenarios.write_bytes_until(player, typed, 2s, _ => false).bytes().utf8_lossy()
+      type_and_listen(player, typed, 2s)
     })
 
     for text in seen { expect text.count("> x") == 160 and not text.contains("!") }
@@ -1154,18 +1028,15 @@ test "whatever a player has sent, news reaches them at once" (
   pauses: Pauses,
 ) with scenarios {
   with_server(() => {
-    bob = seat_bob_as_bell()
+    bob = seat_bob()
     cat = connect()
     expect Net.write(cat, "join mere cat\n{"\n".repeat(39)}") is :sent  // That's her burst.
     expect Net.write(cat, "{kind.line()}\n".repeat(count)) is :sent
-    var seen = List<u8>()
+    var seen = ""
     for number, pause in pauses {
       wait(1ms * (pause + 1))
       expect Net.write(bob, "say {number}\n") is :sent
-      _ = tasks.limit_waits(20ms, () => {
-        while Net.read(cat, edit seen, 1 << 16) is :ok(_) {}
-      })
-
+      seen += tasks.limit_waits(20ms, () => drain(cat))
       expect seen.contains("<bob> {number}\n")
     }
   })
@@ -1176,7 +1047,7 @@ test "whatever a player has sent, news reaches them at once" (
 fn read_slowly_during(others: concurrent fn()) -> Text {
   ann = connect()
   expect Net.write(ann, "join mere ann\n") is :sent
-  var seen = read_all(ann).into_bytes()
+  var seen = drain(ann).into_bytes()
   tasks.cancel_when(() => {
     while tasks.sleep(100ms) is :woke { _ = Net.read_some(ann, edit seen, 12_500) }
   }, others)
@@ -1197,8 +1068,7 @@ fn keep_visiting(lines: Str, time: Duration) {
     pest = connect()
     expect Net.write(pest, "{lines}quit\n") is :sent
     _ = tasks.sleep(50ms)
-    var seen = List<u8>()
-    while Net.read(pest, edit seen, 1 << 16) is :ok(_) {}
+    _ = drain(pest, quiet: forever)
   }
 }
 
@@ -1236,7 +1106,7 @@ test "a stranger who keeps reconnecting can't put a player out, or bother anothe
 }
 
 table Mischief | lines: Str {
-  talk         | "say {"x".repeat(396)}\n"
+  talk         | long_line
   restart      | "start\nleave\njoin mere PEST\n"
   rejoin       | "leave\njoin mere PEST\n"
   computer     | "bot boat\ndismiss bot-1\n"
@@ -1291,15 +1161,13 @@ test "five friends who all talk at once can still come and go" with scenarios {
 
 test "a player who pauses is dropped once 64 KB is waiting for them" with scenarios {
   with_server(() => {
-    bob = seat_bob_as_bell()
+    bob = seat_bob()
 
     // His connection holds 64 KB too.
     (rounds, is_dropped) = each((15, false), (18, true))
-    for _ in 0..rounds {
-      _ = scenarios.write_bytes_until("ann", long_line.repeat(20), 4s, _ => false)
-    }
+    for _ in 0..rounds { _ = type_and_listen("ann", long_line.repeat(20), 4s) }
 
-    expect read_all(bob).ends_with("\n! You fell too far behind.\n") == is_dropped
+    expect drain(bob).ends_with("\n! You fell too far behind.\n") == is_dropped
   })
 }
 
@@ -1341,7 +1209,6 @@ test "a bell that has waited nearly an hour for its game has an hour from the st
 }
 
 type Deed = ann_types | ann_types_a_space | bob_talks | bob_starts | bob_rejoins | bob_seats_a_bot
-
 type Minutes = Int where 1 <= it <= 59
 type Evening = List<(Minutes, Deed)> where it.size <= 6
 
@@ -1358,7 +1225,7 @@ test "a player is cut off an hour after they last typed or a game of theirs bega
       now = Clock.monotonic()
       reply = match deed {
         :ann_types => send("ann", "who")
-        :ann_types_a_space => write_bytes("ann", " ", 200ms).bytes().utf8_lossy()
+        :ann_types_a_space => type_text("ann", " ")
         :bob_talks => send("bob", "say Hello?")
         :bob_starts => send("bob", "start")
         :bob_rejoins => send("bob", "leave\njoin mere bob")
@@ -1378,21 +1245,19 @@ test "a player is cut off an hour after they last typed or a game of theirs bega
 
 test "a turn can't be set to no time, or to over half an hour" with scenarios {
   with_server(() => {
-    ended = scenarios.run_command("--listen 127.0.0.1:8091 --turn-seconds {each(0, 1801)}")
+    ended = run_command("--listen 127.0.0.1:8091 --turn-seconds {each(0, 1801)}")
     expect ended.exit_code == 2 and ended.stderr == "error: --turn-seconds must be 1 to 1800\n"
   })
 }
 
 test "a turn can be set to half an hour" with scenarios {
-  scenarios.run(main, settings: ["--listen", "127.0.0.1:8090", "--turn-seconds", "1800"], () => {
+  with_server(turn_seconds: 1800, () => {
     for screen in start_game(["ann", "bob"]) { expect screen.contains("Turn 1 of 24, 1800s left.") }
   })
 }
 
 test "a server whose port is in use exits with 1" with scenarios {
-  with_server(() => {
-    expect scenarios.run_command("--listen 127.0.0.1:8090").exit_code == 1
-  })
+  with_server(() => { expect run_command("--listen 127.0.0.1:8090").exit_code == 1 })
 }
 
 test "before joining, a command that's incomplete or out of place is explained" with scenarios {
@@ -1414,7 +1279,7 @@ test "nothing that follows quit is obeyed" with scenarios {
   with_server(() => {
     gather("mere", ["ann", "bob"])
     reply = write_bytes("bob", "quit\nsay hello\n", 1s)
-    expect reply.bytes().utf8_lossy() == "Goodbye.\n" and reply.is_closed()
+    expect text_of(reply) == "Goodbye.\n" and reply.is_closed()
     expect receive("ann") == "bob leaves.\n"
   })
 }
@@ -1427,15 +1292,6 @@ test "a full room refuses a computer bell for being full, until a person has the
     for _ in 0..2 { expect send("ann", "bell") == "ann will be the bell.\n" }
     expect send("ann", "bot bell") == "! ann has taken the bell.\n"
   })
-}
-
-// Starts a game on stillwater, with ann as the bell at P4 and bob at K1.
-fn start_at_p4() {
-  gather("mere", ["ann", "bob"])
-  _ = send("ann", "bell")
-  for lot in [0, 26] { Random.below.answer_next(lot) }  // a dock, and a hiding place
-  expect send("ann", "start stillwater").contains("you, at P4")
-  _ = receive("bob")
 }
 
 test "a game that ends before turn 1 has a turn 0, and its log goes with the name" with scenarios {
@@ -1457,7 +1313,7 @@ test "a busy room gives any other reason first, and its players hear of no refus
     expect send("bob", "join mere ann\njoin mere bob") == "! That name is taken there.\n{too_busy}"
 
     // All that she has been sent since she joined is about the stranger.
-    seen = scenarios.write_bytes_until("ann", "", 1s, _ => false).bytes().utf8_lossy()
+    seen = type_and_listen("ann", "", 1s)
     expect seen.ends_with("pest leaves.\n") and not seen.contains("bob")
     expect seen.count("ann joins") == 0 and seen.count("!") == 0
   })
@@ -1489,7 +1345,7 @@ test "a player whose slowed leave is obeyed after a game began has an hour from 
     gather("mere", ["ann", "bob"])
     _ = send("ann", "\n".repeat(90) + "leave")
     _ = send("bob", "start")
-    expect scenarios.becomes_true(15s, () => receive("ann").contains("You leave mere."))
+    expect becomes_true(15s, () => receive("ann").contains("You leave mere."))
     wait(1h - 2s, jumps: 10)
     expect receive("ann") == ""
     wait(2s)
