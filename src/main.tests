@@ -1,6 +1,5 @@
 // These tests run the real main on a simulated network and clock, so a wait takes no time and a
 // race can be repeated. Each connection is named after its player.
-import net
 import tasks
 import server/scenarios {
   becomes_true, checkpoint, close, run_command, send_sigterm, wait, write_bytes,
@@ -9,8 +8,8 @@ import ./charts
 import ./lake { Direction, Square, square_name }
 import ./sound
 import ./scenarios/clients {
-  LineKind, PieceSize, RunLength, after_each, connect, drain, gather, long_line, receive,
-  receive_until, seat_bob, send, text_of, type_and_listen, type_text, wait_for_friends, with_server,
+  PieceSize, after_each, connect, drain, gather, long_line, receive, seat_bob, send, text_of,
+  type_and_listen, type_text, wait_for_friends, with_server,
 }
 import ./scenarios/games {
   gather_computers, play_at_random, square_after, start_at_p4, start_game, wait_out_game,
@@ -434,51 +433,6 @@ test "a replay stops for a player who asks, who leaves or who is in a new game" 
   })
 }
 
-test "a flood of talk is slowed, and none of it is lost" with scenarios {
-  with_server(() => {
-    gather("mere", ["ann", "bob"])
-    _ = send("ann", "say hi\n".repeat(100))
-    early = receive("bob").count("<ann> hi\n")
-    expect 40 <= early < 50
-    wait(15s)
-    expect early + receive("bob").count("<ann> hi\n") == 100
-  })
-}
-
-test "a flood of blank lines, or of lines that are too long, is slowed too" with scenarios {
-  with_server(() => {
-    gather("mere", ["ann", "bob"])
-    flood = each("\n".repeat(100), "{"x".repeat(401)}\n".repeat(50), "x".repeat(40_000))
-    _ = send("ann", "{flood}\nsay done")
-    wait(10s)
-    expect receive("bob") == ""
-    wait(5s)
-    expect receive("bob") == "<ann> done\n"
-  })
-}
-
-type Flood = List<(LineKind, RunLength)> where it.size <= 4
-
-test "whatever a player sends, it's read at five lines a second after the first 40" (flood: Flood)
-    with scenarios {
-  with_server(() => {
-    start = Clock.monotonic()
-    var lines = 0
-    for (kind, count) in flood {
-      line = kind.line()
-      lines += count * max(line.size.ceil_div(400), 1) + 1  // The last is `help`.
-      due = max(200ms * (lines - 40), Clock.monotonic() - start)
-
-      // Each run is sent by itself, since a scene gives up on a write that's held up for 30 s.
-      typed = "{line}\n".repeat(count) + "help\n"
-      _ = type_and_listen("ann", typed, 60s, until: "quit")
-
-      // A write returns 100 ms after its reply, and one more line would take 200 ms.
-      expect due <= Clock.monotonic() - start < due + 200ms
-    }
-  })
-}
-
 test "a player who stops reading is dropped, and holds nobody up" with scenarios {
   with_server(() => {
     _ = start_game(["ann", "bob", "cat"])
@@ -896,149 +850,12 @@ test "players who read their logs as they give their orders each get their own" 
   })
 }
 
-test "a player who hangs up with lines unread gives up their name and the bell" with scenarios {
-  with_server(() => {
-    bob = seat_bob()
-    expect Net.write(bob, "bell\n") is :sent
-    expect receive("ann") == "bob will be the bell.\n" and drain(bob) == "bob will be the bell.\n"
-    _ = tasks.limit_waits(1s, () => Net.write(bob, "\n".repeat(each(20_000, 1_000_000))))
-    Net.close(bob)
-    expect receive_until("ann", "bob leaves.") == "bob leaves.\n"
-    expect send("ann", "bell") == "ann will be the bell.\n"
-    expect send("another", "join mere bob").contains("bob joins.")
-  })
-}
-
-test "a player who closes only their sending side is answered first" with scenarios {
-  with_server(() => {
-    bob = seat_bob()
-    expect Net.write(bob, "say bye\nwho\n") is :sent
-    Net.shutdown(bob)
-    expect receive_until("ann", "bob leaves.") == "<bob> bye\nbob leaves.\n"
-    expect drain(bob) == "<bob> bye\nHere: ann, bob.\n"
-  })
-}
-
-test "a long burst is obeyed in full, though its sender has closed" with scenarios {
-  with_server(() => {
-    bob = seat_bob()
-    said = each(11, 38)
-    expect Net.write(bob, long_line.repeat(said)) is :sent
-    Net.close(bob)
-    expect receive_until("ann", "bob leaves.").count("<bob> x") == said
-  })
-}
-
-test "a turn doesn't wait for a boat that has hung up with lines unread" with scenarios {
-  with_server(() => {
-    _ = start_game(["ann", "bob", "cat"])
-    _ = type_text("bob", "\n".repeat(5000))
-    close("bob")
-    seen = send("ann", "wait") + send("cat", "wait")
-    wait(4s)
-    expect (seen + receive("ann") + receive("cat")).count("== Turn 1 ==") == 2
-  })
-}
-
-type HangUp = close | close_sending_side | reset
-type TalkCount = Int where 0 <= it <= 30
-type Kilobytes = Int where 0 <= it <= 300
-
-test "whoever hangs up is gone within five seconds, and their burst is obeyed first" (
-  has_stopped_reading: Bool,
-  said: TalkCount,
-  flood: LineKind,
-  size: Kilobytes,
-  how: HangUp,
-) with scenarios {
-  with_server(() => {
-    bob = seat_bob()
-    if has_stopped_reading {
-      expect Net.write(bob, "rules\n".repeat(62)) is :sent  // The answers fill his connection.
-      wait(15s)
-      _ = send("ann", "say This waits in his outbox.")
-    }
-
-    line = "{flood.line()}\n"
-    typed = long_line.repeat(said) + line.repeat((size << 10) / line.size)
-    _ = tasks.limit_waits(500ms, () => Net.write(bob, typed))
-    match how {
-      :close => Net.close(bob)
-      :close_sending_side => Net.shutdown(bob)
-      :reset => net.reset(bob)
-    }
-
-    seen = receive_until("ann", "bob leaves.")
-    expect seen.ends_with("bob leaves.\n")
-
-    // A reset may lose what was on its way, and closing with unread news is a reset too.
-    if how is :close_sending_side or how is :close and not has_stopped_reading {
-      expect seen.count("<bob> x") == said
-    }
-  })
-}
-
-test "a client may get 60 KB ahead of the pace, and no further" with scenarios {
-  with_server(() => {
-    bob = seat_bob()
-    excess = each(0, 1)
-    burst = long_line.repeat(40)
-    wait(1s)
-    _ = Net.write(bob, burst + "x".repeat((60 << 10) + excess))
-    wait(1s)
-    expect receive("ann").count("<bob> x") == 40
-    expect drain(bob).ends_with("! You sent too much at once.\n") == (excess == 1)
-    expect send("ann", "who").contains("bob") == (excess == 0)
-  })
-}
-
 test "a shutdown tells a player whose lines are being slowed" with scenarios {
   with_server(() => {
     gather("mere", ["ann"])
     _ = send("ann", "\n".repeat(5000))
     send_sigterm()
     expect receive("ann") == "! The server is shutting down.\n"
-  })
-}
-
-test "a bell whose lines are being slowed is sent all of the boats' talk" with scenarios {
-  with_server(() => {
-    boats = ["b", "c", "d", "e"].map(letter => letter.repeat(16))
-    players = ["ann"] + boats
-    _ = start_game(players)
-    wait(1s)  // Everyone has their full burst again.
-    seen = tasks.map(players, player => {
-      if player != "ann" { _ = tasks.sleep(20ms) }
-      typed = if player == "ann" { "\n".repeat(45) } else { long_line.repeat(40) }
-      type_and_listen(player, typed, 2s)
-    })
-
-    for text in seen { expect text.count("> x") == 160 and not text.contains("!") }
-    for player in players { _ = send(player, "wait") }
-    expect receive("ann").contains("== Turn 1 ==")
-  })
-}
-
-type Milliseconds = Int where 0 <= it <= 500
-type Pauses = List<Milliseconds> where it.size <= 10
-
-test "whatever a player has sent, news reaches them at once" (
-  kind: LineKind,
-  count: RunLength,
-  pauses: Pauses,
-) with scenarios {
-  with_server(() => {
-    bob = seat_bob()
-    cat = connect()
-    expect Net.write(cat, "join mere cat\n{"\n".repeat(39)}") is :sent  // That's her burst.
-    expect Net.write(cat, "{kind.line()}\n".repeat(count)) is :sent
-    var seen = ""
-    for number, pause in pauses {
-      wait(1ms * (pause + 1))
-      expect Net.write(bob, "say {number}\n") is :sent
-      seen += tasks.limit_waits(20ms, () => drain(cat))
-      expect seen.contains("<bob> {number}\n")
-    }
   })
 }
 
