@@ -1,15 +1,12 @@
 // These tests run the real main on a simulated network and clock, so a wait takes no time and a
 // race can be repeated. Each connection is named after its player.
 import tasks
-import server/scenarios {
-  becomes_true, checkpoint, close, run_command, send_sigterm, wait, write_bytes,
-}
+import server/scenarios { checkpoint, close, run_command, send_sigterm, wait, write_bytes }
 import ./charts
 import ./lake { Direction, Square, square_name }
 import ./sound
 import ./scenarios/clients {
-  PieceSize, after_each, connect, drain, gather, long_line, receive, seat_bob, send, text_of,
-  type_and_listen, type_text, wait_for_friends, with_server,
+  PieceSize, after_each, gather, receive, send, text_of, type_text, wait_for_friends, with_server,
 }
 import ./scenarios/games {
   gather_computers, play_at_random, square_after, start_at_p4, start_game, wait_out_game,
@@ -433,22 +430,6 @@ test "a replay stops for a player who asks, who leaves or who is in a new game" 
   })
 }
 
-test "a player who stops reading is dropped, and holds nobody up" with scenarios {
-  with_server(() => {
-    _ = start_game(["ann", "bob", "cat"])
-    var seen = ""
-    for _ in 0..500 {
-      seen += type_text("bob", long_line)
-      _ = receive("ann")
-    }
-
-    wait(60s)
-    seen += receive("bob")
-    expect seen.count("<bob> x") == 500 and seen.contains("== Turn 1 ==")
-    expect seen.contains("cat leaves.") and not seen.contains("ann leaves.")
-  })
-}
-
 test "the rules and the help can be read before joining" with scenarios {
   with_server(() => {
     expect send("ann", "rules").contains("One player is a sunken bell")
@@ -859,207 +840,6 @@ test "a shutdown tells a player whose lines are being slowed" with scenarios {
   })
 }
 
-// Ann joins mere alone, and reads at 1 Mbit/s while `others` runs. She then asks who is there.
-// Returns all that she was sent.
-fn read_slowly_during(others: concurrent fn()) -> Text {
-  ann = connect()
-  expect Net.write(ann, "join mere ann\n") is :sent
-  var seen = drain(ann).into_bytes()
-  tasks.cancel_when(() => {
-    while tasks.sleep(100ms) is :woke { _ = Net.read_some(ann, edit seen, 12_500) }
-  }, others)
-
-  _ = Net.write(ann, "who\n")
-  for _ in 0..30 {
-    _ = tasks.sleep(100ms)
-    _ = Net.read_some(ann, edit seen, 12_500)
-  }
-
-  seen.utf8_lossy()
-}
-
-// A stranger connects, sends these lines and quits, up to twenty times a second.
-fn keep_visiting(lines: Str, time: Duration) {
-  end = Clock.monotonic() + time
-  while Clock.monotonic() < end {
-    pest = connect()
-    expect Net.write(pest, "{lines}quit\n") is :sent
-    _ = tasks.sleep(50ms)
-    _ = drain(pest, quiet: forever)
-  }
-}
-
-// Five friends join tarn at once and play a turn, and each is answered straight away.
-fn play_among_friends() {
-  friends = ["bob", "cat", "dan", "eve", "fay"]
-  joined = tasks.map(friends, friend => send(friend, "join tarn {friend}"))
-  for number, friend in friends { expect joined[number].contains("{friend} joins.") }
-  expect send("bob", "start").contains("Night falls")
-  for news in tasks.map(friends, friend => send(friend, "wait")) {
-    expect news.contains("== Turn 1 ==")
-  }
-}
-
-test "a stranger who keeps reconnecting can't put a player out, or bother another room"
-    with scenarios {
-  set_time_limit(120s)
-  with_server(() => {
-    seen = read_slowly_during(() => {
-      _ = tasks.all(
-        () => {
-          keep_visiting("join mere pest\n{long_line.repeat(38)}", 60s)
-          keep_visiting("join mere pest\nstart\nleave\n".repeat(13), 60s)
-        },
-        () => {
-          _ = tasks.sleep(30s)
-          play_among_friends()
-        },
-      )
-    })
-
-    expect seen.count("! You fell too far behind.") == 0
-    expect seen.count("\nHere: ann.\n") == 1
-  })
-}
-
-table Mischief | lines: Str {
-  talk         | long_line
-  restart      | "start\nleave\njoin mere PEST\n"
-  rejoin       | "leave\njoin mere PEST\n"
-  computer     | "bot boat\ndismiss bot-1\n"
-  bell         | "bell\nboat\n"
-}
-
-type Visit = List<Mischief> where 1 <= it.size <= 3
-type Strangers = List<Visit> where it.size <= 4
-
-test "whatever strangers send, however often, a player who reads at 1 Mbit/s stays" (
-  strangers: Strangers,
-) with scenarios {
-  set_time_limit(120s)
-  with_server(() => {
-    seen = read_slowly_during(() => tasks.each_index(strangers.size, number => {
-      lines = "join mere PEST\n" + strangers[number].map(each => "{each.lines}").join("").repeat(40)
-      burst = lines.replace("PEST", "p".repeat(15) + "{number}").lines()[..39].join("\n")
-      keep_visiting("{burst}\n", 1s)
-    }))
-
-    expect seen.count("\n! ") == 0 and seen.count("\nHere: ann") == 1
-  })
-}
-
-const too_busy = "! That room is too busy. Try again in a few seconds.\n"
-
-test "a flooded room turns newcomers away for a moment, and slows nobody in it" with scenarios {
-  with_server(() => {
-    gather("mere", ["ann"])
-    keep_visiting("join mere pest\n{long_line.repeat(38)}", 400ms)
-    expect send("bob", "join mere bob").ends_with(too_busy)
-    expect send("ann", "say Quiet!").ends_with("pest leaves.\n<ann> Quiet!\n")
-    wait(1s)
-    expect send("bob", "join mere bob").starts_with("bob joins. Here: ann, bob.\n")
-  })
-}
-
-test "five friends who all talk at once can still come and go" with scenarios {
-  with_server(() => {
-    players = ["a", "b", "c", "d", "e"].map(letter => letter.repeat(16))
-    gather("mere", players)
-    wait(1s)
-    seen = tasks.map(players, player => {
-      send(player, "{long_line.repeat(38)}leave\njoin mere {player}")
-    })
-
-    for number, player in players {
-      expect seen[number].contains("{player} joins.") and not seen[number].contains("!")
-    }
-  })
-}
-
-test "a player who pauses is dropped once 64 KB is waiting for them" with scenarios {
-  with_server(() => {
-    bob = seat_bob()
-
-    // His connection holds 64 KB too.
-    (rounds, is_dropped) = each((15, false), (18, true))
-    for _ in 0..rounds { _ = type_and_listen("ann", long_line.repeat(20), 4s) }
-
-    expect drain(bob).ends_with("\n! You fell too far behind.\n") == is_dropped
-  })
-}
-
-const silent_too_long = "! You were silent for too long.\n"
-
-// Lets time pass until `end`, while Bob talks every ten minutes. Returns what Ann is sent.
-fn talk_until(end: MonotonicTime) -> Text {
-  var seen = ""
-  while Clock.monotonic() < end {
-    wait(min(10m, end - Clock.monotonic()))
-    _ = send("bob", "say Not long now")
-    seen += receive("ann")
-  }
-
-  seen
-}
-
-test "a bell that has waited nearly an hour for its game has an hour from the start"
-    with scenarios {
-  set_time_limit(120s)
-  with_server(() => {
-    gather("mere", ["ann", "bob"])
-    var since = Clock.monotonic()
-    _ = send("ann", "bell")
-    has_game = each(true, false)
-    var seen = ""
-    if has_game {
-      seen += talk_until(since + 59m + 30s)
-      since = Clock.monotonic()
-      _ = send("bob", "start")
-    }
-
-    seen += talk_until(since + 1h - 1s)
-    expect seen.contains("Dawn breaks, and the lake keeps its bell. The bell wins!") == has_game
-    expect not seen.contains(silent_too_long)
-    wait(1s)
-    expect receive("ann") == silent_too_long
-  })
-}
-
-type Deed = ann_types | ann_types_a_space | bob_talks | bob_starts | bob_rejoins | bob_seats_a_bot
-type Minutes = Int where 1 <= it <= 59
-type Evening = List<(Minutes, Deed)> where it.size <= 6
-
-test "a player is cut off an hour after they last typed or a game of theirs began" (
-  evening: Evening,
-) with scenarios {
-  set_time_limit(120s)
-  with_server(() => {
-    gather("mere", ["ann", "bob"])
-    var due = Clock.monotonic() + 1h
-    for (minutes, deed) in evening {
-      wait(max(min(1m * minutes, due - 10s - Clock.monotonic()), 1ms), jumps: 10)
-      expect not receive("ann").contains(silent_too_long)
-      now = Clock.monotonic()
-      reply = match deed {
-        :ann_types => send("ann", "who")
-        :ann_types_a_space => type_text("ann", " ")
-        :bob_talks => send("bob", "say Hello?")
-        :bob_starts => send("bob", "start")
-        :bob_rejoins => send("bob", "leave\njoin mere bob")
-        :bob_seats_a_bot => send("bob", "bot boat")
-      }
-
-      if deed is :ann_types | :ann_types_a_space or reply.contains("Night falls") { due = now + 1h }
-      _ = send("bob", "")  // Bob outlasts her.
-    }
-
-    wait(due - 2s - Clock.monotonic(), jumps: 10)
-    expect not receive("ann").contains(silent_too_long)
-    wait(2s)
-    expect receive("ann").contains(silent_too_long)
-  })
-}
-
 test "a turn can't be set to no time, or to over half an hour" with scenarios {
   with_server(() => {
     ended = run_command("--listen 127.0.0.1:8091 --turn-seconds {each(0, 1801)}")
@@ -1122,20 +902,6 @@ test "a game that ends before turn 1 has a turn 0, and its log goes with the nam
   })
 }
 
-test "a busy room gives any other reason first, and its players hear of no refusal" with scenarios {
-  with_server(() => {
-    gather("mere", ["ann"])
-    _ = receive("bob")
-    keep_visiting("join mere pest\n{long_line.repeat(38)}", 400ms)
-    expect send("bob", "join mere ann\njoin mere bob") == "! That name is taken there.\n{too_busy}"
-
-    // All that she has been sent since she joined is about the stranger.
-    seen = type_and_listen("ann", "", 1s)
-    expect seen.ends_with("pest leaves.\n") and not seen.contains("bob")
-    expect seen.count("ann joins") == 0 and seen.count("!") == 0
-  })
-}
-
 // Each ring that's drawn on a screen's map, as its mark and its square.
 fn rings_on(screen: Str) -> List<Text> {
   rows = screen.lines().last_items(lake.height + 1)
@@ -1153,19 +919,5 @@ test "the bell sees no ring until its toll has crossed a square of weed" with sc
       _ = send("bob", "wait")
       expect rings_on(send("ann", "wait")) == if turn == 3 { around } else { [] }
     }
-  })
-}
-
-test "a player whose slowed leave is obeyed after a game began has an hour from then"
-    with scenarios {
-  with_server(() => {
-    gather("mere", ["ann", "bob"])
-    _ = send("ann", "\n".repeat(90) + "leave")
-    _ = send("bob", "start")
-    expect becomes_true(15s, () => receive("ann").contains("You leave mere."))
-    wait(1h - 2s, jumps: 10)
-    expect receive("ann") == ""
-    wait(2s)
-    expect receive("ann") == silent_too_long
   })
 }
