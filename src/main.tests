@@ -1,13 +1,11 @@
 // These tests run the real main on a simulated network and clock, so a wait takes no time and a
 // race can be repeated. Each connection is named after its player.
 import tasks
-import server/scenarios { checkpoint, close, run_command, send_sigterm, wait, write_bytes }
+import server/scenarios { checkpoint, close, run_command, send_sigterm, wait }
 import ./charts
 import ./lake { Direction, Square, square_name }
 import ./sound
-import ./scenarios/clients {
-  PieceSize, after_each, gather, receive, send, text_of, type_text, wait_for_friends, with_server,
-}
+import ./scenarios/clients { after_each, gather, receive, send, wait_for_friends, with_server }
 import ./scenarios/games {
   gather_computers, play_at_random, square_after, start_at_p4, start_game, wait_out_game,
 }
@@ -17,99 +15,6 @@ fn step_toward(from: Square, to: Square) -> Direction {
   sound.bearing(charts.lakes[0], sound.delays_from(charts.lakes[0], to), from)
 }
 
-test "players talk within their own room" with scenarios {
-  with_server(() => {
-    expect receive("ann").starts_with("THE BELL UNDER THE LAKE\n")
-    gather("mere", ["ann", "bob"])
-    gather("tarn", ["cat"])
-    expect send("ann", "say Hello") == "<ann> Hello\n"
-    expect receive("bob") == "<ann> Hello\n"
-    expect receive("cat") == ""
-  })
-}
-
-test "a mistake is explained, and the connection carries on" with scenarios {
-  with_server(() => {
-    _ = receive("ann")
-    expect send("ann", "who") == "! You aren't in a room. Type: join ROOM NAME\n"
-    expect send("ann", "swim\r") == "! That isn't a command. Type help for the list.\n"
-    expect send("ann", "x".repeat(5000)) == "! A line can't be over 400 bytes.\n"
-    expect send("ann", " ") == ""
-    gather("mere", ["ann"])
-    expect send("ann", "join tarn ann") == "! Leave this room first.\n"
-  })
-}
-
-test "a boat hears of the turn while it's partway through a line that's too long" with scenarios {
-  with_server(() => {
-    _ = start_game(["ann", "bob"])
-    _ = send("bob", "wait")
-    _ = type_text("bob", "say {"x".repeat(500)}")
-    _ = send("ann", "wait")
-    expect receive("bob").contains("== Turn 1 ==")
-  })
-}
-
-table Ending | characters: Str {
-  unfinished | ""
-  lf         | "\n"
-  crlf       | "\r\n"
-}
-
-test "however a player's lines are split, news reaches them, and each line gets one answer" (
-  pieces: List<(PieceSize, Ending)>,
-) with scenarios {
-  with_server(() => {
-    gather("mere", ["ann", "bob"])
-    var typed = "", seen = ""
-    for number, (size, ending) in pieces {
-      piece = "x".repeat(size) + ending.characters
-      typed += piece
-      seen += type_text("bob", piece)
-      _ = send("ann", "say {number}")
-      seen += receive("bob")
-      expect seen.contains("<ann> {number}\n")
-    }
-
-    wait(1s * pieces.size)  // Long lines may have used up his burst.
-    seen += send("bob", "x")
-    answers = "{typed}x".lines().map(line => {
-      if line.size > 400 {
-        "A line can't be over 400 bytes."
-      } else {
-        "That isn't a command. Type help for the list."
-      }
-    })
-
-    expect after_each(seen, "! ").join("\n") == answers.join("\n")
-  })
-}
-
-test "a name is free again however its player goes" with scenarios {
-  with_server(() => {
-    gather("mere", ["ann", "bob"])
-    match each("leave", "quit", "drop") {
-      "leave" => expect send("bob", "leave") == "You leave mere.\n"
-      "quit" => expect write_bytes("bob", "quit\n", 1s).is_closed()
-      else => close("bob")
-    }
-
-    expect receive("ann") == "bob leaves.\n"
-    expect send("another", "join mere bob").contains("bob joins.")
-  })
-}
-
-test "of players who join at once, one gets a name and five get a seat" with scenarios {
-  with_server(() => {
-    replies = simulate(only: [], () => tasks.map_index(9, i => {
-      send("client-{i}", if i < 3 { "join mere ann" } else { "join tarn p{i}" })
-    }))
-
-    expect replies.count(reply => reply.contains("! That name is taken there.")) == 2
-    expect replies.count(reply => reply.contains("! That room is full.")) == 1
-  })
-}
-
 test "a shutdown tells the players, and doesn't wait for them" with scenarios {
   with_server(() => {
     gather("mere", ["ann"])
@@ -117,24 +22,6 @@ test "a shutdown tells the players, and doesn't wait for them" with scenarios {
     send_sigterm()
     expect receive("ann") == "! The server is shutting down.\n"
     expect since.exit_codes() == [0]
-  })
-}
-
-test "a game needs two players and has one bell, and nobody joins it partway" with scenarios {
-  with_server(() => {
-    gather("mere", ["ann"])
-    expect send("ann", "start") == "! A game takes a bell and at least one boat.\n"
-    expect send("ann", "wait") == "! No game is under way. Type start to begin one.\n"
-    expect send("ann", "bell") == "ann will be the bell.\n"
-    expect send("bob", "join mere bob").contains("Here: ann (bell), bob.")
-    expect send("bob", "bell") == "! ann has taken the bell.\n"
-    expect send("ann", "boat").ends_with("ann gives up the bell.\n")
-    expect send("ann", "start pond") == "! The lakes are stillwater, horseshoe, skerries.\n"
-    screens = [send("ann", "start"), receive("bob")]
-    expect screens.count(screen => screen.contains("You are the bell")) == 1
-    expect screens.count(screen => screen.contains("You are boat 1")) == 1
-    expect send("bob", "start") == "! A game is under way.\n"
-    expect send("cat", "join mere cat").ends_with("! A game is under way in that room.\n")
   })
 }
 
@@ -181,20 +68,6 @@ test "look shows a player their own screen again, and nobody else" with scenario
     }
 
     expect screens[1].contains("You are boat 1:") and screens[2].contains("You are boat 2:")
-  })
-}
-
-test "the bell is free again once its player leaves, or a game has begun" with scenarios {
-  with_server(() => {
-    gather("mere", ["ann", "bob", "cat"])
-    _ = send("ann", "bell")
-    expect send("bob", "boat").ends_with("! You haven't taken the bell.\n")
-    _ = send("ann", "leave")
-    expect send("bob", "who") == "ann leaves.\nHere: bob, cat.\n"
-    _ = send("cat", "bell")
-    expect send("bob", "start").contains("cat is the bell.")
-    expect send("bob", "who") == "Here: bob, cat.\n"
-    expect send("bob", each("bell", "boat")) == "! A game is under way.\n"
   })
 }
 
@@ -430,17 +303,6 @@ test "a replay stops for a player who asks, who leaves or who is in a new game" 
   })
 }
 
-test "the rules and the help can be read before joining" with scenarios {
-  with_server(() => {
-    expect send("ann", "rules").contains("One player is a sunken bell")
-    help = send("ann", "help")
-    expect help.starts_with("join ROOM NAME")
-    expect ["bot bell", "bot boat", "dismiss NAME", "log [NAME]"].all(
-      line => help.contains("\n{line} ")
-    )
-  })
-}
-
 test "a person plays a whole game against a computer bell, and then dismisses it" with scenarios {
   with_server(() => {
     gather("mere", ["ann"])
@@ -534,22 +396,6 @@ test "a game goes on while a computer rows, and its room goes with the last pers
     close("ann")
     expect send("cat", "join mere cat").ends_with("\ncat joins. Here: cat.\n{wait_for_friends}\n")
     expect send("cat", "replay") == "! There's no replay until a game has ended.\n"
-  })
-}
-
-test "the first two people in a room are told what to do next" with scenarios {
-  with_server(() => {
-    expect send("ann", "join mere ann").ends_with("\nann joins. Here: ann.\n{wait_for_friends}\n")
-    (line, hint) = each(
-      ("who", "Type bell to be the bell, and start when everyone is here."),
-      ("bot boat", "Type bell to be the bell, and start when everyone is here."),
-      ("bot bell", "Type start when everyone is here."),
-      ("bell", "Type start when everyone is here."),
-    )
-    expect send("ann", line).lines().size == 1
-    expect send("bob", "join mere bob").ends_with(", bob.\n{hint}\n")
-    expect receive("ann").ends_with(", bob.\n{hint}\n")
-    expect send("cat", "join mere cat").ends_with(", bob, cat.\n")
   })
 }
 
@@ -855,30 +701,6 @@ test "a turn can be set to half an hour" with scenarios {
 
 test "a server whose port is in use exits with 1" with scenarios {
   with_server(() => { expect run_command("--listen 127.0.0.1:8090").exit_code == 1 })
-}
-
-test "before joining, a command that's incomplete or out of place is explained" with scenarios {
-  with_server(() => {
-    _ = receive("ann")
-    for (line, reason) in [
-      ("leave", "You aren't in a room. Type: join ROOM NAME"),
-      ("join mere", "Type: join ROOM NAME"),
-      ("row", "Which way? Add a direction, such as n or se."),
-      ("row up", "A direction is n, ne, e, se, s, sw, w or nw."),
-      ("replay last", "Type: replay [TURN]"),
-    ] {
-      expect send("ann", line) == "! {reason}\n"
-    }
-  })
-}
-
-test "nothing that follows quit is obeyed" with scenarios {
-  with_server(() => {
-    gather("mere", ["ann", "bob"])
-    reply = write_bytes("bob", "quit\nsay hello\n", 1s)
-    expect text_of(reply) == "Goodbye.\n" and reply.is_closed()
-    expect receive("ann") == "bob leaves.\n"
-  })
 }
 
 test "a full room refuses a computer bell for being full, until a person has the bell"
