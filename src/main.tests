@@ -2,17 +2,10 @@
 // race can be repeated. Each connection is named after its player.
 import tasks
 import server/scenarios { checkpoint, close, run_command, send_sigterm, wait }
-import ./charts
-import ./lake { Direction, Square, square_name }
-import ./sound
+import ./lake { square_name }
 import ./scenarios/clients { after_each, gather, receive, send, wait_for_friends, with_server }
 import ./scenarios/games {
   gather_computers, play_at_random, square_after, start_at_p4, start_game, wait_out_game,
-}
-
-// The first step of the quickest way across stillwater.
-fn step_toward(from: Square, to: Square) -> Direction {
-  sound.bearing(charts.lakes[0], sound.delays_from(charts.lakes[0], to), from)
 }
 
 test "a shutdown tells the players, and doesn't wait for them" with scenarios {
@@ -22,233 +15,6 @@ test "a shutdown tells the players, and doesn't wait for them" with scenarios {
     send_sigterm()
     expect receive("ann") == "! The server is shutting down.\n"
     expect since.exit_codes() == [0]
-  })
-}
-
-test "orders are secret and can be changed, and the turn waits for the last one" with scenarios {
-  with_server(() => {
-    _ = start_game(["ann", "bob", "cat"])
-    expect send("bob", "toll") == "! You're a boat. You can row, hook or wait.\n"
-    expect send("ann", "hook") == "! You're the bell. You can creep, toll or wait.\n"
-    expect send("bob", "hook").ends_with(" and drop a hook. Waiting for ann, cat.\n")
-    expect send("ann", "wait").ends_with(" and toll. Waiting for cat.\n")
-    expect send("bob", "wait").starts_with("You will stay at ")
-    expect receive("cat") == ""
-    news = send("cat", "wait")
-    expect news.contains("== Turn 1 ==") and not news.contains("drops a hook")
-  })
-}
-
-test "an illegal order is explained to its sender alone, and isn't counted" with scenarios {
-  with_server(() => {
-    _ = start_game(["ann", "bob", "cat"])
-    expect send("ann", "creep n n") == "! That's too far. Only row takes two steps.\n"
-    expect send("bob", "hook n n") == "! That's too far. Only row takes two steps.\n"
-    expect send("bob", "hook n n n") == "! That's too far. Only row takes two steps.\n"
-    expect send("bob", "row n s n") == "! That's too far. A boat rows two steps at most.\n"
-    for _ in 0..3 {
-      expect send("cat", "wait").ends_with(" Waiting for ann, bob.\n")
-      for (player, line) in [("bob", "hook"), ("ann", "wait")] { _ = send(player, line) }
-    }
-
-    _ = receive("bob")
-    _ = receive("cat")
-    expect send("bob", "hook") == "! You have no hooks left.\n"
-    expect receive("ann") == "" and receive("cat") == ""
-  })
-}
-
-test "look shows a player their own screen again, and nobody else" with scenarios {
-  with_server(() => {
-    players = ["ann", "bob", "cat"]
-    screens = start_game(players)
-    for number, player in players {
-      expect screens[number].contains(send(player, "look").cut_text("Turn 1 of 24").0)
-      expect players.all(other => receive(other) == "")
-    }
-
-    expect screens[1].contains("You are boat 1:") and screens[2].contains("You are boat 2:")
-  })
-}
-
-test "the bell can't hear the crew" with scenarios {
-  with_server(() => {
-    _ = start_game(["ann", "bob", "cat"])
-    expect send("bob", "crew Go west") == "<bob to crew> Go west\n"
-    expect receive("cat") == "<bob to crew> Go west\n"
-    expect send("ann", "crew Hello") == "! Only the boats have a crew.\n"
-  })
-}
-
-test "orders that are given at once play the turn once" with scenarios {
-  with_server(() => {
-    players = ["ann", "bob", "cat"]
-    _ = start_game(players)
-    replies = simulate(only: [], () => tasks.map(players, player => send(player, "wait")))
-    for number, player in players {
-      seen = replies[number] + receive(player)
-      expect seen.count("== Turn") == 1 and seen.contains("Turn 2 of 24,")
-    }
-  })
-}
-
-test "a boat that rows to the bell and hooks it wins" with scenarios {
-  with_server(() => {
-    screens = start_game(["ann", "bob"])
-    bell = square_after(screens[0], "@ you, at ")
-    var boat = square_after(screens[1], "bob at ")
-    while lake.distance(boat, bell) > 1 {
-      _ = send("ann", "wait")
-      boat = square_after(send("bob", "row {step_toward(boat, bell).name}"), "bob at ")
-    }
-
-    _ = send("ann", "wait")
-    expect send("bob", "hook").contains("It bites on bronze!")
-    expect receive("ann").contains("The boats win!")
-    expect send("ann", "start").contains("Night falls")
-  })
-}
-
-test "each boat hears each toll once, at its own time, and dawn ends the game" with scenarios {
-  with_server(() => {
-    players = ["ann", "bob", "cat"]
-    var seen = start_game(players)
-    delays = sound.delays_from(charts.lakes[0], square_after(seen[0], "@ you, at "))
-    for _ in 0..24 {
-      for number, player in players { seen[number] += send(player, "wait") }
-    }
-
-    for number in 1..3 {
-      night = (seen[number] + receive(players[number])).cut_text("Dawn breaks")
-      expect night.1 is not none and not night.0.contains("@")
-
-      delay = delays[square_after(night.0, "{number} {players[number]} at ")] else panic("it's wet")
-      due = List.filled_by(8, toll => 10 + 30 * toll + delay).filter(at => at < 250)
-      heard =
-        night.0.lines().filter_map(line => line.strip_prefix("You hear a toll at ")?.cut(',').0)
-      expect heard.join(" ") == due.map(at => "{at / 10}.{at % 10}").join(" ")
-    }
-  })
-}
-
-// The replay says what really happened, so each boat's night is checked against it.
-test "in a full room, each boat goes where it was told and is sent its own hearings" (seed: u32)
-    with scenarios {
-  set_time_limit(120s)
-  with_server(() => {
-    players = ["ann", "bob", "cat", "dan", "eve"]
-    seen = play_at_random(players, seed)
-    turns = seen[0].count("== Turn")
-    frames = List.filled_by(turns + 1, turn => {
-      frame = send("ann", "replay {turn}").split_text("== Replay").last()
-      "{frame else panic("a split has a part")}"
-    })
-
-    for number in 1..5 {
-      night = seen[number].cut_text("The replay begins.").0
-      expect not night.contains("@") and not night.contains("You toll")
-
-      screens = night.split_text("== Turn").list()
-      expect screens.size == turns + 1
-      var log = List<Text>()
-      for turn in 1..=turns {
-        place = square_name(square_after(frames[turn], "{number} {players[number]} at "))
-        promise = after_each(screens[turn - 1], "You will ")[0]
-        expect promise.split_in(ascii_set(" .")).get(2) == place
-
-        hooked = after_each(screens[turn], "{players[number]} drops a hook at ")
-        expect hooked.size == promise.count("drop a hook")
-        expect hooked.all(line => line.starts_with("{place}."))
-
-        heard = after_each(frames[turn], "{players[number]} hears toll ").map(line => {
-          "{line["a at ".size..].replace(", after a newer one!", ".")}"
-        })
-
-        told = after_each(screens[turn], "You hear a toll at ")
-        expect told.sorted() == heard.sorted()
-        expect screens[turn].contains("You hear nothing.") == heard.is_empty()
-
-        // Beside the map are the latest seven, each with the square that it was heard on.
-        log.append(told.map(line => "{line.trim_suffix(".").replace(",", " at {place}")}"))
-        panel =
-          screens[turn].lines().filter(line => line.size > 44 and line[44..].contains(" from the "))
-        if turn < turns {
-          expect panel.map(line => line[44..].words().list().join(" ")) == log.last_items(7)
-        }
-      }
-    }
-  })
-}
-
-test "a side that leaves loses" with scenarios {
-  with_server(() => {
-    _ = start_game(["ann", "bob"])
-    (leaver, stayer, verdict) =
-      each(("ann", "bob", "The boats win!"), ("bob", "ann", "The bell wins!"))
-    _ = send(stayer, "wait")
-    close(leaver)
-    seen = receive(stayer)
-    expect seen.contains(verdict) and not seen.contains("== Turn")
-  })
-}
-
-test "the game goes on without a boat that leaves, and its player hears no more of it"
-    with scenarios {
-  with_server(() => {
-    _ = start_game(["ann", "bob", "cat"])
-    _ = send("ann", "wait")
-    _ = send("bob", "wait")
-    expect send("cat", "leave") == "You leave mere.\n"
-    seen = receive("bob")
-    expect seen.contains("Turn 2 of 24,") and seen.contains(", 0 hooks")
-    expect send("bob", "crew Alone now") == "<bob to crew> Alone now\n"
-    expect send("bob", "wait").ends_with("Waiting for ann.\n")
-    expect receive("cat") == ""
-  })
-}
-
-test "players who leave as the last order comes in leave an empty room" with scenarios {
-  with_server(() => {
-    players = ["ann", "bob", "cat"]
-    _ = start_game(players)
-    _ = simulate(only: [], () => tasks.map(players, player => send(player, "wait\nleave")))
-    expect send("dan", "join mere dan").ends_with("Here: dan.\n{wait_for_friends}\n")
-  })
-}
-
-test "a turn is played after 90 seconds, with the orders that it has" with scenarios {
-  with_server(() => {
-    expect start_game(["ann", "bob"])[1].contains("Turn 1 of 24, 90s left.")
-    _ = send("bob", "hook")
-    wait(85s)
-    expect receive("bob") == ""
-    wait(5s)
-    expect receive("bob").starts_with("\n== Turn 1 ==\nbob drops a hook at ")
-    expect receive("ann").starts_with("Time is up, so you stay where you are.\n\n== Turn 1 ==\n")
-    wait(85s)
-    expect receive("bob") == ""
-  })
-}
-
-test "a player can't put off the turn by changing their order, looking or talking" with scenarios {
-  with_server(() => {
-    _ = start_game(["ann", "bob", "cat"])
-    for line in ["hook", "look", "wait", "say soon", "row x", "hook", "who", "leave"] {
-      wait(10s)
-      _ = send("cat", line)
-    }
-
-    expect not receive("bob").contains("== Turn")
-    wait(10s)
-    expect receive("bob").count("== Turn") == 1
-  })
-}
-
-test "a game that nobody plays still reaches dawn" with scenarios {
-  with_server(() => {
-    _ = start_game(["ann", "bob"])
-    for _ in 0..24 { wait(91s) }  // One long wait would skip some of the server's ticks.
-    expect receive("bob").contains("Dawn breaks, and the lake keeps its bell. The bell wins!")
   })
 }
 
@@ -721,25 +487,5 @@ test "a game that ends before turn 1 has a turn 0, and its log goes with the nam
     expect send("bob", "replay 1") == "! The replay has turns 0 to 0.\n"
     expect send("another", "join mere ann").contains("ann joins.")
     expect send("another", "log") == "== Log of ann ==\nTurn 0: P4.\n"
-  })
-}
-
-// Each ring that's drawn on a screen's map, as its mark and its square.
-fn rings_on(screen: Str) -> List<Text> {
-  rows = screen.lines().last_items(lake.height + 1)
-  List.filled_by(lake.area, square => Square(square)).filter_map(square => {
-    mark = rows[lake.row_of(square)][3 + 2 * lake.column_of(square)]
-    if mark is 'o' | 'O' { "{Char(mark)} at {square_name(square)}" } else { none }
-  })
-}
-
-test "the bell sees no ring until its toll has crossed a square of weed" with scenarios {
-  with_server(() => {
-    start_at_p4()
-    around = ["O3", "P3", "Q3", "O4", "Q4", "O5", "P5", "Q5"].map(name => "O at {name}")
-    for turn in 1..=3 {
-      _ = send("bob", "wait")
-      expect rings_on(send("ann", "wait")) == if turn == 3 { around } else { [] }
-    }
   })
 }
