@@ -21,6 +21,7 @@ pub type Room {
   players: List<Player> = [],
   volunteer: ClientId? = none,  // the person who has asked to be the bell in the next game
   phase: Phase = :gathering,
+  pub readonly game_began: MonotonicTime? = none,  // when its latest game did
 }
 
 pub fn new(turn_time: Duration) -> Room { Room { turn_time } }
@@ -28,7 +29,7 @@ pub fn new(turn_time: Duration) -> Room { Room { turn_time } }
 // Computers don't keep a room open.
 pub fn Room.is_empty(self) -> Bool { @people().is_empty() }
 
-pub fn Room.people(self) -> List<Person> { people_among(@players) }
+fn Room.people(self) -> List<Person> { people_among(@players) }
 
 pub fn Room.join(edit self, edit mail: List<Letter>, id: ClientId, name: Name) {
   claim if old @phase is :playing(_) {
@@ -198,6 +199,7 @@ fn Room.start(edit self, edit mail: List<Letter>, chart: Lake, now: MonotonicTim
   var rowers = copy @players
   bell = rowers.remove(@bell_seat() else @draw_lots())
   @phase = :playing(round.begin(edit mail, chart, bell, rowers, @turn_time, now))
+  @game_began = now
   @volunteer = none
 }
 

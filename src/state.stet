@@ -23,11 +23,7 @@ pub shared port Shared = SharedState<State>
 // What a client has yet to be sent. If `is_last` is set, its connection ends after that.
 pub data Outbox { text: Text = "", is_last: Bool = false }
 
-data Client {
-  room: Name? = none,
-  outbox: Outbox = Outbox {},
-  game_began: MonotonicTime? = none,  // when its latest game did
-}
+data Client { room: Name? = none, outbox: Outbox = Outbox {} }
 
 data OpenRoom { room: Room, backlog: Backlog }
 
@@ -85,12 +81,7 @@ pub fn State.leave(edit self, edit tx: Tx, id: ClientId) {
 pub fn State.obey(edit self, edit tx: Tx, id: ClientId, command: RoomCommand) {
   var mail = List<Letter>()
   name = @room_of(id)
-  now = Clock.monotonic()
-  @rooms.at_to_edit(name).room.obey(edit mail, id, command, now)
-  if command is :start(_) {
-    for person in @rooms.at(name).room.people() { @clients.at_to_edit(person.id).game_began = now }
-  }
-
+  @rooms.at_to_edit(name).room.obey(edit mail, id, command, Clock.monotonic())
   @deliver(edit tx, name, mail, sender: id)
 }
 
@@ -167,7 +158,10 @@ pub fn State.tell(edit self, edit tx: Tx, id: ClientId, text: Str) {
 
 pub fn State.has_output(self, id: ClientId) -> Bool { not @clients.at(id).outbox.text.is_empty() }
 
-pub fn State.game_began(self, id: ClientId) -> MonotonicTime? { @clients.at(id).game_began }
+// When the latest game began in this client's room.
+pub fn State.game_began(self, id: ClientId) -> MonotonicTime? {
+  @rooms.at(try @clients.at(id).room).room.game_began
+}
 
 pub fn State.take_outbox(edit self, id: ClientId) -> Outbox {
   replace(edit @clients.at_to_edit(id).outbox, Outbox {})

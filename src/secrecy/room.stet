@@ -10,7 +10,7 @@ pub type Answer = obeyed(Posted) | refused(Refusal)
 
 // Whether both rooms are in a game, and look alike to this player, who has been sent the same.
 pub spec fn are_alike(a: Posted, b: Posted, id: ClientId) -> Bool {
-  identical(a.room, Room { ..b.room, phase: a.room.phase })
+  identical(a.room, Room { ..b.room, phase: a.room.phase, game_began: a.room.game_began })
     and a.room.phase is :playing(one)
     and b.room.phase is :playing(other)
     and round.look_alike(one, other, id)
