@@ -5,6 +5,10 @@
 // what five players can cause at their pace.
 const time_per_byte = 32us
 
+// Each connection has a burst of its own, so only closing the door bounds a room's backlog. Five
+// players' bursts of talk come to 85 KB, and leave it open.
+const busy_size = 96 << 10
+
 pub type Backlog { cleared_at: MonotonicTime }
 
 pub fn empty(now: MonotonicTime) -> Backlog { Backlog { cleared_at: now } }
@@ -16,3 +20,6 @@ pub fn Backlog.size(self, now: MonotonicTime) -> Int {
 pub fn Backlog.add(edit self, bytes: Int, now: MonotonicTime) {
   @cleared_at = max(@cleared_at, now) + time_per_byte * bytes
 }
+
+// A busy room takes no newcomers.
+pub fn Backlog.is_busy(self, now: MonotonicTime) -> Bool { @size(now) > busy_size }

@@ -31,7 +31,7 @@ pub fn Room.is_empty(self) -> Bool { @people().is_empty() }
 
 fn Room.people(self) -> List<Person> { people_among(@players) }
 
-pub fn Room.join(edit self, edit mail: List<Letter>, id: ClientId, name: Name) {
+pub fn Room.join(edit self, edit mail: List<Letter>, id: ClientId, name: Name, is_busy: Bool) {
   claim if old @phase is :playing(_) {
     fails Refusal { reason: "A game is under way in that room." }
   }
@@ -51,6 +51,12 @@ pub fn Room.join(edit self, edit mail: List<Letter>, id: ClientId, name: Name) {
   }
 
   if @players.any(player => player.name() == name) { fail refusal("That name is taken there.") }
+
+  // This comes last, so that nobody is told to try again when they'd be refused anyway.
+  if is_busy {
+    fail refusal("That room is too busy. Try again in a few seconds.")
+  }
+
   if replaced is some(seat) { @vacate(edit mail, seat) }
   @seat(edit mail, :person(Person { id, name }))
   if hint(@people().size, @bell_seat() is not none) is some(text) { @tell_all(edit mail, text) }

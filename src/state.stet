@@ -10,10 +10,6 @@ import ./room { Letter, Room }
 // A client is disconnected if what's waiting for it exceeds its room's backlog by more than this.
 const max_lag = 64 << 10
 
-// Each connection has a burst of its own, so only closing the door bounds a room's backlog. Five
-// players' bursts of talk come to 85 KB, and leave it open.
-const busy_backlog = 96 << 10
-
 const tick = 500ms  // how often the rooms' deadlines are checked
 
 pub const output_added = tasks.Notify.new()
@@ -63,11 +59,7 @@ pub fn State.join(edit self, edit tx: Tx, id: ClientId, room_name: Name, name: N
   now = Clock.monotonic()
   fresh = OpenRoom { room: room.new(@turn_time), backlog: backlog.empty(now) }
   edit open = @rooms.get_or_insert(room_name, fresh)
-  open.room.join(edit mail, id, name)
-  if open.backlog.size(now) > busy_backlog {
-    fail refusal("That room is too busy. Try again in a few seconds.")
-  }
-
+  open.room.join(edit mail, id, name, is_busy: open.backlog.is_busy(now))
   @clients.at_to_edit(id).room = room_name
   @deliver(edit tx, room_name, mail, sender: id)
 }
