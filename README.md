@@ -197,6 +197,6 @@ and tested in random games. If a check fails, the change is dropped and nothing 
 | atlas, hunch, computer | each lake's routes, where a boat should think the bell is, and a computer's orders |
 | player, round, playback, room | people and computers, and a game, a replay and a room with their players |
 | secrecy/ | the proofs that a boat is told nothing hidden, and that a computer uses nothing hidden |
-| backlog | how much a room has been sent lately |
+| backlog | how far behind a player may fall, and when a room is too busy to join |
 | command, talk, state, main | the protocol, a connection's life, what connections share, and startup |
 | connection/ | a connection's outbox, and its limits: pace, lines, silence, parting and sending |

@@ -7,9 +7,6 @@ import ./command { Name, RoomCommand, refusal }
 import ./player { ClientId }
 import ./room { Letter, Room }
 
-// A client is disconnected if what's waiting for it exceeds its room's backlog by more than this.
-const max_lag = 64 << 10
-
 const tick = 500ms  // how often the rooms' deadlines are checked
 
 pub const output_added = tasks.Notify.new()
@@ -116,28 +113,17 @@ fn State.remove_from_room(edit self, edit tx: Tx, id: ClientId, name: Name) {
 
 fn State.deliver(edit self, edit tx: Tx, room_name: Str, mail: [Letter], sender: ClientId?) {
   now = Clock.monotonic()
-  edit unread = @rooms.at_to_edit(room_name).backlog
-  unread.add(news_size(mail, sender), now)
-  max_outbox_size = unread.size(now) + max_lag
+  edit open = @rooms.at_to_edit(room_name)
+  open.backlog.add_news(mail, sender, now)
+  max_waiting = open.backlog.max_waiting(now)
   for letter in mail {
-    if @clients.at(letter.to).outbox.text.size + letter.text.size <= max_outbox_size {
+    if @clients.at(letter.to).outbox.text.size + letter.text.size <= max_waiting {
       @tell(edit tx, letter.to, letter.text)
     } else {
       @tell(edit tx, letter.to, "! You fell too far behind.")
       @clients.at_to_edit(letter.to).outbox.is_last = true
     }
   }
-}
-
-// The most that anyone but the sender is sent. A client's own replies can't pile up, because its
-// outbox is sent before its next line is obeyed.
-fn news_size(mail: [Letter], sender: ClientId?) -> Int {
-  var sizes = Map<ClientId, Int>()
-  for letter in mail {
-    if letter.to != sender { sizes.get_or_insert(letter.to, 0) += letter.text.size + 1 }
-  }
-
-  sizes.values().max() else 0
 }
 
 pub fn State.tell(edit self, edit tx: Tx, id: ClientId, text: Str) {
