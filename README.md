@@ -196,6 +196,7 @@ and tested in random games. If a check fails, the change is dropped and nothing 
 | view, screen, picture, replay, logbook | what each side may know, and how it's drawn |
 | atlas, hunch, computer | each lake's routes, where a boat should think the bell is, and a computer's orders |
 | player, round, playback, room | people and computers, and a game, a replay and a room with their players |
+| mail | the letters that those write to people |
 | secrecy/ | the proofs that a boat is told nothing hidden, and that a computer uses nothing hidden |
 | backlog | how far behind a player may fall, and when a room is too busy to join |
 | command, talk, state, main | the protocol, a connection's life, what connections share, and startup |

@@ -1,8 +1,8 @@
 // How many bytes of a room's news a slow client would have yet to read. It goes by the clock, so a
 // client that has stopped reading doesn't add to it. It decides how far a player may fall behind,
 // and when a room is too busy to join.
+import ./mail { Letter }
 import ./player { ClientId }
-import ./room { Letter }
 
 // This is 250 kbit/s. It's well under the 1 Mbit/s at which a player must be safe, and well over
 // what five players can cause at their pace.

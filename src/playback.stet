@@ -2,9 +2,9 @@
 import ./command { refusal }
 import ./game { Turn }
 import ./logbook
+import ./mail { Letter }
 import ./player { ClientId }
 import ./replay { Recording }
-import ./room { Letter }
 
 const frame_time = 2s
 

@@ -5,14 +5,12 @@ part secrecy/room
 import ./charts
 import ./command { GameCommand, Name, Refusal, RoomCommand, refusal }
 import ./lake { Lake }
+import ./mail { Letter, tell_each }
 import ./playback { Playback }
 import ./player { ClientId, Computer, Person, Player, Side, people_among }
 import ./round { Round }
 
 const max_players = 5
-
-// Text for one client, without its last newline.
-pub data Letter { to: ClientId, text: Text }
 
 type Phase = gathering | playing(Round) | finished(Playback)
 
@@ -341,10 +339,4 @@ fn Room.tell_all(self, edit mail: List<Letter>, text: Str) {
   claim mail == old mail + @people().map(person => Letter { to: person.id, text })
 
   tell_each(edit mail, @people(), text)
-}
-
-pub fn tell_each(edit mail: List<Letter>, people: [Person], text: Str) {
-  claim mail == old mail + people.map(person => Letter { to: person.id, text })
-
-  for person in people { mail.push(Letter { to: person.id, text }) }
 }

@@ -7,9 +7,9 @@ import ./computer
 import ./game { Game, IllegalOrder, Order, Outcome, Plan }
 import ./lake { Lake, Square, area, square_name }
 import ./logbook
+import ./mail { Letter, tell_each }
 import ./player { ClientId, Person, Player, people_among }
 import ./replay { Recording }
-import ./room { Letter }
 import ./screen
 import ./view
 
@@ -139,7 +139,7 @@ pub fn Round.log(self, id: ClientId, name: Str) -> Text {
 
 fn Round.tell_crew(self, edit mail: List<Letter>, id: ClientId, message: Str) {
   sender = @rowers[@boat_of(id) else fail refusal("Only the boats have a crew.")]
-  room.tell_each(edit mail, people_among(@crew()), "<{sender.name()} to crew> {message}")
+  tell_each(edit mail, people_among(@crew()), "<{sender.name()} to crew> {message}")
 }
 
 fn Round.order_bell(edit self, edit mail: List<Letter>, id: ClientId, order: Order) {

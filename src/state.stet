@@ -4,8 +4,9 @@ import shared_state { SharedState, Table, Tx, Visitor }
 import tasks
 import ./backlog { Backlog }
 import ./command { Name, RoomCommand, refusal }
+import ./mail { Letter }
 import ./player { ClientId }
-import ./room { Letter, Room }
+import ./room { Room }
 
 const tick = 500ms  // how often the rooms' deadlines are checked
 
