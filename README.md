@@ -194,6 +194,7 @@ and tested in random games. If a check fails, the change is dropped and nothing 
 | sound, water | the quickest paths, and which boat has heard which toll |
 | game | orders, turns, hooks and who wins |
 | view, screen, picture, replay, logbook | what each side may know, and how it's drawn |
+| named_game | a game with its players' names, from which logs and replays are made |
 | atlas, hunch, computer | each lake's routes, where a boat should think the bell is, and a computer's orders |
 | player, round, playback, room | people and computers, and a game, a replay and a room with their players |
 | mail | the letters that those write to people |

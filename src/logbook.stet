@@ -1,25 +1,26 @@
-// What one player did in a game, with a line for each turn. `bell` is the name of the bell's
-// player, and `rowers` has the name of each boat's.
+// What one player did in a game, with a line for each turn.
 import ./command { refusal }
 import ./game { Bite, Game, beats_per_turn }
 import ./lake { Square, square_name }
+import ./named_game { NamedGame }
 import ./screen { clock }
 import ./view { BoatView }
 
 // A log with nothing held back.
-pub fn in_full(played: Game, bell: Str, rowers: [Text], name: Str) -> Text {
-  if name == bell { return of_bell(played, name) }
-  boat = boat_named(rowers, name)
-  of_boat(view.from_boat(played, boat), boat, name)
+pub fn in_full(named: NamedGame, name: Str) -> Text {
+  if name == named.bell { return of_bell(named.played, name) }
+  boat = boat_named(named.rowers, name)
+  of_boat(view.from_boat(named.played, boat), boat, name)
 }
 
 // What the boat `reader` may see of a log while the game is under way (rule 4 in NOTES.md).
-pub fn for_boat(played: Game, reader: Int, bell: Str, rowers: [Text], name: Str) -> Text {
-  if name == bell {
+pub fn for_boat(named: NamedGame, reader: Int, name: Str) -> Text {
+  if name == named.bell {
     fail refusal("The bell's log is hidden until the game is over.")
   }
 
-  boat = boat_named(rowers, name)
+  played = named.played
+  boat = boat_named(named.rowers, name)
   if boat == reader { return of_boat(view.from_boat(played, boat), boat, name) }
 
   // Without this note, the log would seem to say that the boat has heard nothing.

@@ -2,10 +2,9 @@ import ./command { Refusal }
 import ./game { Order }
 
 const creek = lake.from_chart("creek", ". . . . . . . . . . .")
-const rowers: List<Text> = ["bob", "cat"]
 
 // The bell starts at F1, between bob at A1 and cat at K1. Cat leaves after turn 1.
-fn hunt() -> Game {
+fn hunt() -> NamedGame {
   var played = game.new(creek, 5, [0, 10])
   played.order_boat(0, Order { acts: true })
   played.play_turn()
@@ -16,11 +15,11 @@ fn hunt() -> Game {
   played.order_bell(Order { steps: [:w] })
   played.order_boat(0, Order { steps: [:e], acts: true })
   played.play_turn()
-  played
+  NamedGame { played, bell: "ann", rowers: ["bob", "cat"] }
 }
 
 test "a boat's log has its squares, its own hooks and its hearings" {
-  expect in_full(hunt(), "ann", rowers, "bob") == """
+  expect in_full(hunt(), "bob") == """
     == Log of bob ==
     Turn 0: A1.
     Turn 1: A1. Hook: mud.
@@ -30,7 +29,7 @@ test "a boat's log has its squares, its own hooks and its hearings" {
 }
 
 test "a boat whose player has left lies still, and goes on hearing" {
-  expect in_full(hunt(), "ann", rowers, "cat") == """
+  expect in_full(hunt(), "cat") == """
     == Log of cat ==
     Turn 0: K1.
     Turn 1: K1.
@@ -40,7 +39,7 @@ test "a boat whose player has left lies still, and goes on hearing" {
 }
 
 test "the bell's log has its squares, and its tolls whether it chose them or not" {
-  expect in_full(hunt(), "ann", rowers, "ann") == """
+  expect in_full(hunt(), "ann") == """
     == Log of ann ==
     Turn 0: F1.
     Turn 1: F1. Tolled.
@@ -49,6 +48,4 @@ test "the bell's log has its squares, and its tolls whether it chose them or not
     """
 }
 
-expect in_full(hunt(), "ann", rowers, "bo") fails Refusal {
-  reason: "Nobody of that name played in this game.",
-}
+expect in_full(hunt(), "bo") fails Refusal { reason: "Nobody of that name played in this game." }

@@ -3,16 +3,17 @@ import ./command { refusal }
 import ./game { Turn }
 import ./logbook
 import ./mail { Letter }
+import ./named_game { NamedGame }
 import ./player { ClientId }
-import ./replay { Recording }
+import ./replay
 
 const frame_time = 2s
 
 data Viewer { id: ClientId, turn: Turn, due: MonotonicTime }  // the frame that's next, and when
 
-pub type Playback { recording: Recording, viewers: List<Viewer> = [] }
+pub type Playback { recording: NamedGame, viewers: List<Viewer> = [] }
 
-pub fn new(take recording: Recording) -> Playback { Playback { recording } }
+pub fn new(take recording: NamedGame) -> Playback { Playback { recording } }
 
 pub fn Playback.play(edit self, edit mail: List<Letter>, id: ClientId, now: MonotonicTime) {
   @stop(id)
@@ -29,12 +30,10 @@ pub fn Playback.show(edit self, edit mail: List<Letter>, id: ClientId, turn: Int
   last = @recording.played.turn
   if turn < 0 or turn > last { fail refusal("The replay has turns 0 to {last}.") }
   @stop(id)
-  mail.push(Letter { to: id, text: @recording.frame(turn) })
+  mail.push(Letter { to: id, text: replay.frame(@recording, turn) })
 }
 
-pub fn Playback.log(self, name: Str) -> Text {
-  logbook.in_full(@recording.played, @recording.bell, @recording.rowers, name)
-}
+pub fn Playback.log(self, name: Str) -> Text { logbook.in_full(@recording, name) }
 
 pub fn Playback.is_due(self, now: MonotonicTime) -> Bool {
   @viewers.any(viewer => now >= viewer.due)
@@ -48,7 +47,7 @@ pub fn Playback.advance(edit self, edit mail: List<Letter>, now: MonotonicTime) 
       continue
     }
 
-    mail.push(Letter { to: viewer.id, text: @recording.frame(viewer.turn) })
+    mail.push(Letter { to: viewer.id, text: replay.frame(@recording, viewer.turn) })
     if viewer.turn < @recording.played.turn {
       watching.push(Viewer { id: viewer.id, turn: viewer.turn + 1, due: now + frame_time })
     } else {

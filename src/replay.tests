@@ -5,7 +5,7 @@ import ./helpers
 import ./lake { Direction, Square, square_name }
 
 // The bell tolls deep in the weed, creeps out and tolls again.
-fn escape() -> Recording {
+fn escape() -> NamedGame {
   var played = game.new(lake.from_chart("creek", `" " " . . . . . . . .`), 0, [10])
   played.play_turn()
   for _ in 0..3 {
@@ -14,20 +14,21 @@ fn escape() -> Recording {
   }
 
   for _ in 0..4 { played.play_turn() }
-  Recording { played, bell: "bob", rowers: ["ann"] }
+  NamedGame { played, bell: "bob", rowers: ["ann"] }
 }
 
 test "a frame shows the path so far, and each ring by its toll" {
-  expect escape().frame(0).lines()[3].starts_with(` 1 @ " " . . . . . . . 1 #`)
-  expect escape().frame(5).lines()[3].starts_with(` 1 * * * @ . . . . . b 1 #`)
-  expect escape().frame(6).lines()[3].starts_with(` 1 * * * @ a . . . . . 1 #`)
-  expect escape().frame(6).contains("a ring of turn 1, from A1")
+  expect frame(escape(), 0).lines()[3].starts_with(` 1 @ " " . . . . . . . 1 #`)
+  expect frame(escape(), 5).lines()[3].starts_with(` 1 * * * @ . . . . . b 1 #`)
+  expect frame(escape(), 6).lines()[3].starts_with(` 1 * * * @ a . . . . . 1 #`)
+  expect frame(escape(), 6).contains("a ring of turn 1, from A1")
 }
 
 test "a frame says which toll each hearing was" {
-  expect escape().frame(4).ends_with("\nThe bell strikes toll b at D1.")
-  expect escape().frame(6).ends_with("\nann hears toll b at 6.1, from the west.")
-  expect escape().frame(8).ends_with("\nann hears toll a at 8.5, from the west, after a newer one!")
+  expect frame(escape(), 4).ends_with("\nThe bell strikes toll b at D1.")
+  expect frame(escape(), 6).ends_with("\nann hears toll b at 6.1, from the west.")
+  expect frame(escape(), 8)
+    .ends_with("\nann hears toll a at 8.5, from the west, after a newer one!")
 }
 
 fn square(name: Str) -> Square {
@@ -35,42 +36,42 @@ fn square(name: Str) -> Square {
 }
 
 // On stillwater, nobody moves until dawn.
-fn still_night(bell: Str, boats: [Str], always_tolls: Bool) -> Recording {
+fn still_night(bell: Str, boats: [Str], always_tolls: Bool) -> NamedGame {
   var played = game.new(charts.lakes[0], square(bell), boats.map(boat => square(boat)))
   while played.outcome() is none {
     played.order_bell(Order { acts: always_tolls })
     played.play_turn()
   }
 
-  Recording { played, bell: "ann", rowers: List.filled(boats.size, "bob") }
+  NamedGame { played, bell: "ann", rowers: List.filled(boats.size, "bob") }
 }
 
 // The lines of a frame, from its map's first row on.
-fn rows(frame: Str) -> List<Text> { frame.lines()[3..].map(line => "{line}") }
+fn rows(shown: Str) -> List<Text> { shown.lines()[3..].map(line => "{line}") }
 
-fn key(frame: Str) -> List<Text> {
-  rows(frame).filter(row => row.contains(" ring of turn ")).map(row => "{row[46..]}")
+fn key(shown: Str) -> List<Text> {
+  rows(shown).filter(row => row.contains(" ring of turn ")).map(row => "{row[46..]}")
 }
 
 test "a key leaves out a ring that the bell covers, and goes on under the map" {
   night = still_night("F12", ["K13", "A7", "U7", "K1"], always_tolls: true)
   lines = List.filled_by(8, toll => "{Char(u8('a' + toll))} ring of turn {toll + 1}, from F12")
-  expect key(night.frame(7)) == lines[..6]
+  expect key(frame(night, 7)) == lines[..6]
   for turn in [7, 9] {
-    expect rows(night.frame(turn))[7..13].map(row => "{row[46..]}") == lines[..6]
+    expect rows(frame(night, turn))[7..13].map(row => "{row[46..]}") == lines[..6]
   }
 
   margin = " ".repeat(46)
-  expect rows(night.frame(9))[13..16]
+  expect rows(frame(night, 9))[13..16]
     == [margin + lines[6], margin + lines[7], "The bell strikes toll i at F12."]
 }
 
 test "a key leaves out a ring that's still in the weed under the bell" {
   night = still_night("P4", ["K1", "U7"], always_tolls: false)
-  for turn in [1, 2] { expect key(night.frame(turn)).is_empty() }
-  expect night.frame(1).ends_with("\nThe bell strikes toll a at P4.")
+  for turn in [1, 2] { expect key(frame(night, turn)).is_empty() }
+  expect frame(night, 1).ends_with("\nThe bell strikes toll a at P4.")
   for turn in [3, 4] {
-    expect key(night.frame(turn)) == ["a ring of turn 1, from P4"]
+    expect key(frame(night, turn)) == ["a ring of turn 1, from P4"]
   }
 }
 
@@ -94,8 +95,8 @@ test "any game replays in full, with each hearing once, and fits in 80 columns" 
     played.play_turn()
   }
 
-  recording = Recording { played, bell: "bob", rowers: List.filled(4, "w".repeat(16)) }
-  frames = List.filled_by(played.turn + 1, turn => recording.frame(turn)).join("\n")
+  recording = NamedGame { played, bell: "bob", rowers: List.filled(4, "w".repeat(16)) }
+  frames = List.filled_by(played.turn + 1, turn => frame(recording, turn)).join("\n")
   expect frames.count(" hears toll ") == played.water.arrivals.size
   expect frames.count(" strikes toll ") == played.water.tolls.size
   expect frames.lines().all(line => line.size <= 80)
@@ -111,17 +112,17 @@ test "a key explains every ring on its map, oldest first, and no other" (seed: u
     played.play_turn()
   }
 
-  recording = Recording { played, bell: "ann", rowers: List.filled(boats, "bob") }
+  recording = NamedGame { played, bell: "ann", rowers: List.filled(boats, "bob") }
   var meanings = Map<u8, Text>()  // by letter, from the events so far
   for turn in 0..=played.turn {
-    frame = recording.frame(turn)
-    if frame.cut_text("The bell strikes toll ").1 is some(strike) {
+    shown = frame(recording, turn)
+    if shown.cut_text("The bell strikes toll ").1 is some(strike) {
       origin = strike["a at ".size..].cut('.').0
       meanings[strike[0]] = "{strike[..1]} ring of turn {turn}, from {origin}"
     }
 
-    map = rows(frame)[..lake.height].map(row => "{row[..44]}").join("")
+    map = rows(shown)[..lake.height].map(row => "{row[..44]}").join("")
     drawn = Set.of(map.bytes.filter(mark => mark.is_letter())).keys().sorted()
-    expect key(frame) == drawn.map(mark => meanings.get(mark) else panic("it has been struck"))
+    expect key(shown) == drawn.map(mark => meanings.get(mark) else panic("it has been struck"))
   }
 }

@@ -8,8 +8,8 @@ import ./game { Game, IllegalOrder, Order, Outcome, Plan }
 import ./lake { Lake, Square, area, square_name }
 import ./logbook
 import ./mail { Letter, tell_each }
+import ./named_game { NamedGame }
 import ./player { ClientId, Person, Player, people_among }
-import ./replay { Recording }
 import ./screen
 import ./view
 
@@ -87,6 +87,11 @@ fn Round.crew(self) -> List<Player> { @rowers.filter(rower => not @has_left(rowe
 
 fn Round.rower_names(self) -> List<Text> { @rowers.map(rower => rower.name()) }
 
+// This must stay private, so that the room can get a game to replay only from `recording`.
+fn Round.named_game(self) -> NamedGame {
+  NamedGame { played: @played, bell: @bell.name(), rowers: @rower_names() }
+}
+
 // Returns none for the bell.
 fn Round.boat_of(self, id: ClientId) -> Int? {
   if @bell.is_client(id) { return none }
@@ -130,11 +135,9 @@ fn Round.prompt(self, id: ClientId, now: MonotonicTime) -> Text {
 // As much of the log of `name` as this player may read. Nothing that has been played is kept from
 // the bell.
 pub fn Round.log(self, id: ClientId, name: Str) -> Text {
-  if @boat_of(id) is some(boat) {
-    logbook.for_boat(@played, boat, @bell.name(), @rower_names(), name)
-  } else {
-    logbook.in_full(@played, @bell.name(), @rower_names(), name)
-  }
+  named = @named_game()
+  boat = @boat_of(id) else return logbook.in_full(named, name)
+  logbook.for_boat(named, boat, name)
 }
 
 fn Round.tell_crew(self, edit mail: List<Letter>, id: ClientId, message: Str) {
@@ -375,11 +378,11 @@ pub fn Round.ending(self) -> Text? {
   announce(try @played.outcome())
 }
 
-pub fn Round.recording(self) -> Recording {
+pub fn Round.recording(self) -> NamedGame {
   proved require @ending() is not none  // It gives everything away.
   require @ending() is not none
 
-  Recording { played: @played, bell: @bell.name(), rowers: @rower_names() }
+  @named_game()
 }
 
 table announce(outcome: Outcome) -> Str {
