@@ -4,7 +4,7 @@ import ./lake { Direction, Lake, Square, distance }
 import ./water { Beat, Water }
 
 pub const last_turn = 24
-pub const beats_per_turn = 10
+const beats_per_turn = 10
 pub const toll_interval = 3  // The bell tolls at least once in this many turns.
 pub const bell_speed = 1
 pub const boat_speed = 2
@@ -23,6 +23,21 @@ pub fn first_beat(turn: Turn) -> Beat {
 
   turn * beats_per_turn
 }
+
+pub fn last_beat(turn: Turn) -> Beat {
+  claim result == 10 * turn + 9
+
+  first_beat(turn) + beats_per_turn - 1
+}
+
+pub fn turn_of(at: Beat) -> Int {
+  claim 10 * result <= at <= 10 * result + 9
+
+  at / beats_per_turn
+}
+
+// How far into its turn a beat is.
+pub fn beat_in_turn(at: Beat) -> Int { at % beats_per_turn }
 
 // Steps to take, and whether to act after them. The bell acts by tolling, and a boat by hooking.
 pub data Order { steps: List<Direction> = [], acts: Bool = false }
@@ -162,7 +177,12 @@ pub fn Game.must_toll(self) -> Bool {
     == (@turn == 0 or @water.tolls.last() is some(toll) and toll.struck_at < 10 * (@turn - 1))
 
   latest = @water.tolls.last() else return true
-  @turn == 0 or @turn + 1 - latest.struck_at / beats_per_turn >= toll_interval
+  @turn == 0 or @turn + 1 - turn_of(latest.struck_at) >= toll_interval
+}
+
+// The number of the toll that was struck in this turn, or none if the bell kept silent.
+pub fn Game.toll_in(self, turn: Turn) -> Int? {
+  @water.tolls.find_last_where(toll => toll.struck_at == first_beat(turn))
 }
 
 // A new order replaces one that was given earlier in the turn.
@@ -331,7 +351,7 @@ fn listen(edit waters: Water, boats: [Boat], turn: Turn) {
   claim are_heard_aboard(waters, (old waters).arrivals.size, boats, turn)
 
   for number, boat in boats {
-    waters.listen(number, boat.square, first_beat(turn), first_beat(turn) + beats_per_turn)
+    waters.listen(number, boat.square, first_beat(turn), last_beat(turn) + 1)
   }
 }
 

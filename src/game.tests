@@ -19,6 +19,7 @@ test "an early toll starts the count again" {
   game.order_bell(Order { acts: true })
   for _ in 0..4 { game.play_turn() }
   expect toll_turns(game) == [1, 2, 5]
+  expect List.filled_by(7, turn => game.toll_in(turn)) == [none, 0, 1, none, none, 2, none]
 }
 
 test "a toll spreads from where it was struck, wherever the bell goes next" {

@@ -1,7 +1,7 @@
 // Where a boat should think the bell is. This follows every path that the bell could have taken, a
 // turn at a time, and drops those whose tolls or hooks would have gone otherwise than they did.
 import ./atlas { Atlas }
-import ./game { Turn, beats_per_turn, toll_interval }
+import ./game { Turn, first_beat, last_beat, toll_interval, turn_of }
 import ./lake { Square, area }
 import ./view { BoatView }
 import ./water { Hearing }
@@ -69,7 +69,7 @@ fn follow_turn(known: Atlas, seen: BoatView, turn: Turn, before: Paths) -> Paths
   }
 
   // A later toll can't explain what had been heard by the end of this turn.
-  to_explain = seen.hearings.count(hearing => hearing.at / beats_per_turn <= turn)
+  to_explain = seen.hearings.count(hearing => turn_of(hearing.at) <= turn)
   after.retain((tally, _) => to_explain <= tally.heard <= seen.hearings.size)
   after
 }
@@ -97,8 +97,8 @@ fn after_move(known: Atlas, odds: Odds) -> Odds {
 fn would_hear(known: Atlas, track: [Square], origin: Square, struck: Turn) -> Hearing? {
   for turn in struck..track.size {
     route = known.route(origin, track[turn])
-    at = max(game.first_beat(turn), game.first_beat(struck) + route.delay)
-    if at < game.first_beat(turn) + beats_per_turn { return Hearing { at, from: route.from } }
+    at = max(first_beat(turn), first_beat(struck) + route.delay)
+    if at <= last_beat(turn) { return Hearing { at, from: route.from } }
   }
 
   none

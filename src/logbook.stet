@@ -1,6 +1,6 @@
 // What one player did in a game, with a line for each turn.
 import ./command { refusal }
-import ./game { Bite, Game, beats_per_turn }
+import ./game { Bite, Game, turn_of }
 import ./lake { Square, square_name }
 import ./named_game { NamedGame }
 import ./screen { clock }
@@ -37,9 +37,7 @@ fn of_bell(played: Game, name: Str) -> Text {
   var text = heading(name)
   for turn, scene in played.scenes {
     text.add(new_line(turn, scene.bell))
-    if played.water.tolls.any(toll => toll.struck_at == game.first_beat(turn)) {
-      text.add(" Tolled.")
-    }
+    if played.toll_in(turn) is not none { text.add(" Tolled.") }
   }
 
   text
@@ -54,7 +52,7 @@ fn of_boat(seen: BoatView, boat: Int, name: Str) -> Text {
     }
 
     for hearing in seen.hearings {
-      if hearing.at / beats_per_turn == turn {
+      if turn_of(hearing.at) == turn {
         text.add(" Heard {clock(hearing.at)} from the {hearing.from.title}.")
       }
     }

@@ -27,7 +27,7 @@ pub fn Picture.mark_boat(edit self, square: Square, boat: Int) {
 
 // The furthest squares that a toll has reached by the end of a turn.
 pub fn ring(chart: Lake, toll: Toll, turn: Turn) -> List<Square> {
-  beats = game.first_beat(turn) + game.beats_per_turn - 1 - toll.struck_at
+  beats = game.last_beat(turn) - toll.struck_at
   var squares = List<Square>()
   for square in 0..area {
     is_edge = sound.is_within(toll.delays, square, beats) and Direction.all.any(direction => {

@@ -1,5 +1,5 @@
 // The frames of a finished game, which show all that was hidden.
-import ./game { Turn, beats_per_turn }
+import ./game { Turn, turn_of }
 import ./lake { square_name }
 import ./named_game { NamedGame }
 import ./picture
@@ -39,7 +39,7 @@ fn map(finished: NamedGame, turn: Turn) -> Text {
   for number, toll in finished.played.water.tolls {
     if drawing.shows(letter(number)) {
       panel.push(
-        "{letter(number)} ring of turn {toll.struck_at / beats_per_turn}, from {square_name(toll.origin)}"
+        "{letter(number)} ring of turn {turn_of(toll.struck_at)}, from {square_name(toll.origin)}"
       )
     }
   }
@@ -48,22 +48,21 @@ fn map(finished: NamedGame, turn: Turn) -> Text {
 }
 
 fn events(finished: NamedGame, turn: Turn) -> List<Text> {
+  played = finished.played
   var lines = List<Text>()
-  for number, toll in finished.played.water.tolls {
-    if toll.struck_at == game.first_beat(turn) {
-      lines.push("The bell strikes toll {letter(number)} at {square_name(toll.origin)}.")
-    }
+  if played.toll_in(turn) is some(number) {
+    origin = played.water.tolls[number].origin
+    lines.push("The bell strikes toll {letter(number)} at {square_name(origin)}.")
   }
 
-  arrivals =
-    finished.played.water.arrivals.filter(arrival => arrival.hearing.at / beats_per_turn == turn)
+  arrivals = played.water.arrivals.filter(arrival => turn_of(arrival.hearing.at) == turn)
   for arrival in arrivals.sorted_by(arrival => arrival.hearing.at) {
     heard = "toll {letter(arrival.toll)} at {clock(arrival.hearing.at)}, from the {arrival.hearing.from.title}"
-    aside = if was_overtaken(finished.played.water, arrival) { ", after a newer one!" } else { "." }
+    aside = if was_overtaken(played.water, arrival) { ", after a newer one!" } else { "." }
     lines.push("{finished.rowers[arrival.boat]} hears {heard}{aside}")
   }
 
-  for cast in finished.played.casts {
+  for cast in played.casts {
     if cast.turn == turn { lines.push(screen.describe_cast(cast, finished.rowers)) }
   }
 

@@ -1,12 +1,12 @@
 // What each side is shown between turns. `rowers` has the name of each boat's player.
-import ./game { Bite, Cast, Game, beats_per_turn }
+import ./game { Bite, Cast, Game, beat_in_turn, turn_of }
 import ./lake { square_name }
 import ./picture { Picture }
 import ./view { BoatView, Surface }
 import ./water { Beat }
 
 // A turn and the beat within it, as in 4.7.
-pub fn clock(at: Beat) -> Text { "{at / beats_per_turn}.{at % beats_per_turn}" }
+pub fn clock(at: Beat) -> Text { "{turn_of(at)}.{beat_in_turn(at)}" }
 
 table verdict(bite: Bite) -> Str {
   :caught   => "It bites on bronze!"
@@ -21,7 +21,7 @@ pub fn describe_cast(cast: Cast, rowers: [Text]) -> Text {
 // What a boat saw and heard in the last turn.
 pub fn boat_news(seen: BoatView, rowers: [Text]) -> List<Text> {
   turn = seen.surface.turn
-  heard = seen.hearings.filter(hearing => hearing.at >= game.first_beat(turn)).map(hearing => {
+  heard = seen.hearings.filter(hearing => turn_of(hearing.at) == turn).map(hearing => {
     "You hear a toll at {clock(hearing.at)}, from the {hearing.from.title}."
   })
 
@@ -37,7 +37,7 @@ pub fn boat_map(seen: BoatView, rowers: [Text]) -> Text {
   var panel = fleet(seen.surface, rowers)
   if not seen.hearings.is_empty() { panel.extend(["", "You last heard:"]) }
   for hearing in seen.hearings.last_items(lake.height - panel.size) {
-    place = square_name(seen.track[hearing.at / beats_per_turn])
+    place = square_name(seen.track[turn_of(hearing.at)])
     panel.push(
       "{clock(hearing.at).pad_start(4)} at {place.pad_end(3)} from the {hearing.from.title}"
     )
@@ -48,7 +48,7 @@ pub fn boat_map(seen: BoatView, rowers: [Text]) -> Text {
 
 // The bell's news leaves out what the boats have heard, though its rings and their logs show that.
 pub fn bell_news(played: Game, rowers: [Text]) -> List<Text> {
-  has_tolled = played.water.tolls.last()?.struck_at == game.first_beat(played.turn)
+  has_tolled = played.toll_in(played.turn) is not none
   own = if has_tolled { "You toll at {square_name(played.bell)}." } else { "You keep silent." }
   cast_news(view.surface(played), rowers) + [own]
 }
