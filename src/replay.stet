@@ -1,50 +1,54 @@
 // The frames of a finished game, which show all that was hidden.
-import ./game { Turn, turn_of }
+import ./game { Game, Turn, turn_of }
 import ./lake { square_name }
 import ./named_game { NamedGame }
-import ./picture
+import ./picture { Picture }
 import ./screen { clock }
 import ./water { Arrival, Water }
 
 pub fn frame(finished: NamedGame, turn: Turn) -> Text {
   require turn <= finished.played.turn
 
-  lines = ["\n== Replay, turn {turn} of {finished.played.turn} ==", map(finished, turn)]
-    + events(finished, turn)
+  heading = "\n== Replay, turn {turn} of {finished.played.turn} =="
+  drawing = draw_map(finished.played, turn)
+  lines = [heading, drawing.beside(write_key(finished, turn, drawing))] + events(finished, turn)
   lines.join("\n")
 }
 
 // Tolls are lettered in the order that they were struck. There's at most one in each turn.
 fn letter(toll: Int) -> Char { Char(u8('a' + toll)) }
 
-fn map(finished: NamedGame, turn: Turn) -> Text {
-  chart = finished.played.water.chart
-  scene = finished.played.scenes[turn]
+fn draw_map(played: Game, turn: Turn) -> Picture {
+  chart = played.water.chart
+  scene = played.scenes[turn]
   var drawing = picture.of_lake(chart)
-  for number, toll in finished.played.water.tolls {
+  for number, toll in played.water.tolls {
     for square in picture.ring(chart, toll, turn) { drawing.mark(square, letter(number)) }
   }
 
-  for earlier in finished.played.scenes[..turn] { drawing.mark(earlier.bell, '*') }
-  var panel = List<Text>()
+  for earlier in played.scenes[..turn] { drawing.mark(earlier.bell, '*') }
+  for number, square in scene.boats { drawing.mark_boat(square, number) }
+  drawing.mark(scene.bell, '@')
+  drawing
+}
+
+// Later marks can cover a whole ring, so the key is made from the finished map.
+fn write_key(finished: NamedGame, turn: Turn, drawing: Picture) -> List<Text> {
+  scene = finished.played.scenes[turn]
+  var lines = List<Text>()
   for number, square in scene.boats {
-    drawing.mark_boat(square, number)
-    panel.push("{number + 1} {finished.rowers[number]} at {square_name(square)}")
+    lines.push("{number + 1} {finished.rowers[number]} at {square_name(square)}")
   }
 
-  drawing.mark(scene.bell, '@')
-  panel.extend(["@ the bell, at {square_name(scene.bell)}", "* its path", ""])
-
-  // Later marks can cover a whole ring, so the key is made from the finished map.
+  lines.extend(["@ the bell, at {square_name(scene.bell)}", "* its path", ""])
   for number, toll in finished.played.water.tolls {
     if drawing.shows(letter(number)) {
-      panel.push(
-        "{letter(number)} ring of turn {turn_of(toll.struck_at)}, from {square_name(toll.origin)}"
-      )
+      origin = square_name(toll.origin)
+      lines.push("{letter(number)} ring of turn {turn_of(toll.struck_at)}, from {origin}")
     }
   }
 
-  drawing.beside(panel)
+  lines
 }
 
 fn events(finished: NamedGame, turn: Turn) -> List<Text> {
