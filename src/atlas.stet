@@ -16,6 +16,9 @@ pub type Atlas {
   routes: List<Route?>,                        // for each pair of squares, unless one is land
 }
 
+// `stet build` warns that this is slow to work out, though it takes under a second. It stays, since
+// working it out at run time would add about 10 ms to startup or to a turn, and embedding it would
+// mean committing half a megabyte of generated routes. Sound's delays alone set off the warning.
 const atlases: List<Atlas> = charts.lakes.map(chart => survey(chart))
 
 pub fn of(chart: Lake) -> read Atlas {
