@@ -6,20 +6,23 @@ import ./player { Computer, Side }
 
 // A channel, with a creek of weed that runs south from C1.
 const creek = lake.from_chart("creek", ". . . . . . . . . . . . .\n# # \"\n# # \"\n# # \"")
+const marsh = lake.from_chart("marsh", "\" ".repeat(21))
 
-// Plays six turns, in which bob waits at A1 and the bell takes these steps from turn 2 on. Returns
-// all that bob was sent, and the toll that he really heard.
-fn bobs_night(bell: Square, steps: [Direction]) -> (Text, Int) {
+fn person(id: ClientId) -> Player { :person(Person { id, name: "p{id}" }) }
+
+fn crew_of(count: Int) -> List<Player> { List.filled_by(count, boat => person(boat + 1)) }
+
+fn bot(number: Int, side: Side) -> Player { :computer(Computer { number, side }) }
+
+fn seated(played: Game, bell: Player, rowers: [Player], luck: Int = 0) -> Round {
+  Round { played, bell, rowers, turn_time: 90s, deadline: Clock.monotonic() + 90s, luck }
+}
+
+// Plays six turns, in which a boat waits at A1 and the bell takes these steps from turn 2 on.
+// Returns all that the boat was sent, and the toll that it really heard.
+fn creek_night(bell: Square, steps: [Direction]) -> (Text, Int) {
   var mail = List<Letter>()
-  var round = Round {
-    played: game.new(creek, bell, [0]),
-    bell: :person(Person { id: 0, name: "ann" }),
-    rowers: [:person(Person { id: 1, name: "bob" })],
-    turn_time: 90s,
-    deadline: Clock.monotonic() + 90s,
-    luck: 0,
-  }
-
+  var round = seated(game.new(creek, bell, [0]), person(0), [person(1)])
   for turn in 1..=6 {
     order = if steps.get(turn - 2) is some(step) { Order { steps: [step] } } else { Order {} }
     round.order_bell(edit mail, 0, order)
@@ -33,25 +36,16 @@ fn bobs_night(bell: Square, steps: [Direction]) -> (Text, Int) {
 }
 
 test "a boat is sent the same for an old toll from afar as for a new one from nearby" {
-  (far, old_toll) = bobs_night(square_at(12, 0), [])
-  (near, new_toll) = bobs_night(square_at(2, 3), [:n, :n, :n])
+  (far, old_toll) = creek_night(square_at(12, 0), [])
+  (near, new_toll) = creek_night(square_at(2, 3), [:n, :n, :n])
   expect old_toll == 0 and new_toll == 1
   expect far.contains("You hear a toll at 4.6, from the east.")
   expect far == near
 }
 
-fn person(id: ClientId) -> Player { :person(Person { id, name: "p{id}" }) }
-
 fn random_start(chart: Lake, boats: Int) -> Game {
   var mail = List<Letter>()
-  begin(
-    edit mail,
-    chart,
-    person(0),
-    List.filled_by(boats, boat => person(boat + 1)),
-    90s,
-    Clock.monotonic(),
-  ).played
+  begin(edit mail, chart, person(0), crew_of(boats), 90s, Clock.monotonic()).played
 }
 
 test "each boat starts at a dock of its own, with its share of the hooks" {
@@ -85,15 +79,7 @@ test "a lone boat can start at any dock" {
 
 test "the bell is told where it will go, and whether it will toll" {
   now = Clock.monotonic()
-  var round = Round {
-    played: game.new(creek, 12, [0]),
-    bell: person(0),
-    rowers: [person(1)],
-    turn_time: 90s,
-    deadline: now + 90s,
-    luck: 0,
-  }
-
+  var round = seated(game.new(creek, 12, [0]), person(0), [person(1)])
   for (order, promise, is_forced) in [
     (Order { steps: [:w] }, "creep to L1 and toll", true),
     (Order { acts: true }, "stay at L1 and toll", false),
@@ -113,21 +99,12 @@ test "the bell is told where it will go, and whether it will toll" {
   }
 }
 
-const marsh = lake.from_chart("marsh", "\" ".repeat(21))
-
 // Plays five turns in the weed, in which one boat rows and hooks at the west end and the others lie
 // at F1. Returns all that this boat was sent, and how many tolls the others heard.
 fn marsh_night(boats: Int, own: Int, bell: Square, tolls_early: Bool) -> (Text, Int) {
   now = Clock.monotonic()
-  var round = Round {
-    played: game.new(marsh, bell, List.filled_by(boats, boat => if boat == own { 0 } else { 5 })),
-    bell: person(0),
-    rowers: List.filled_by(boats, boat => person(boat + 1)),
-    turn_time: 90s,
-    deadline: now + 90s,
-    luck: 0,
-  }
-
+  docks = List.filled_by(boats, boat => Square(if boat == own { 0 } else { 5 }))
+  var round = seated(game.new(marsh, bell, docks), person(0), crew_of(boats))
   var mail = round.greetings(now)
   for turn in 1..=5 {
     order = if turn % 2 == 1 { Order { steps: [:e] } } else { Order { steps: [:w], acts: true } }
@@ -149,12 +126,6 @@ test "a boat can't tell how near an unheard bell is, how often it tolls, or who 
   expect heard_far == 0 and heard_near >= boats - 1
   expect far.count("drops a hook") == 2 and far.count("You hear nothing.") == 5
   expect far == near
-}
-
-fn bot(number: Int, side: Side) -> Player { :computer(Computer { number, side }) }
-
-fn seated(played: Game, bell: Player, rowers: [Player], luck: Int) -> Round {
-  Round { played, bell, rowers, turn_time: 90s, deadline: Clock.monotonic() + 90s, luck }
 }
 
 test "computers move, but aren't waited for or written to" {
@@ -220,7 +191,7 @@ test "a computer's order doesn't depend on those that people have given this tur
     var moves = List<(Plan?, Plan?)>()
     for _ in 0..2 {
       helpers.order_at_random(edit played, 0.3, edit rng)
-      var hunted = seated(played, bot(1, :bell), [person(1), person(2), person(3)], seed)
+      var hunted = seated(played, bot(1, :bell), crew_of(3), seed)
       var hunting = seated(played, person(0), [person(1), bot(1, :boat), person(3)], seed)
       hunted.order_computers()
       hunting.order_computers()
