@@ -1,7 +1,11 @@
-// Games for the tests of computer players.
+// What the modules' tests share: squares by name, and games that are played at random.
 import random { Rng }
 import ./game { Game, Order }
-import ./lake { Direction, Lake, Square, area }
+import ./lake { Direction, Lake, Square, area, square_name }
+
+pub fn square_named(name: Str) -> Square {
+  List.filled_by(area, square => square_name(square)).find(name) else panic("no square is {name}")
+}
 
 // The boats are at random docks, and the bell at least five squares from them, as in a real game.
 pub fn random_game(chart: Lake, boats: Int, edit rng: Rng) -> Game {

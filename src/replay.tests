@@ -1,8 +1,8 @@
 import random
 import ./charts
 import ./game { Order }
-import ./helpers
-import ./lake { Direction, Square, square_name }
+import ./helpers { square_named }
+import ./lake
 
 // The bell tolls deep in the weed, creeps out and tolls again.
 fn escape() -> NamedGame {
@@ -17,6 +17,35 @@ fn escape() -> NamedGame {
   NamedGame { played, bell: "bob", rowers: ["ann"] }
 }
 
+// On stillwater, nobody moves until dawn.
+fn still_night(bell: Str, boats: [Str], always_tolls: Bool) -> NamedGame {
+  var played = game.new(charts.lakes[0], square_named(bell), boats.map(boat => square_named(boat)))
+  while played.outcome() is none {
+    played.order_bell(Order { acts: always_tolls })
+    played.play_turn()
+  }
+
+  NamedGame { played, bell: "ann", rowers: List.filled(boats.size, "bob") }
+}
+
+// A whole game of random orders, on any lake. Every boat's player has this name.
+fn random_night(boats: Int, chance_of_toll: F64, name: Str, edit rng: random.Rng) -> NamedGame {
+  var played = helpers.random_game(charts.lakes[rng.below(charts.lakes.size)], boats, edit rng)
+  while played.outcome() is none {
+    helpers.order_at_random(edit played, chance_of_toll, edit rng)
+    played.play_turn()
+  }
+
+  NamedGame { played, bell: "ann", rowers: List.filled(boats, "{name}") }
+}
+
+// The lines of a frame, from its map's first row on.
+fn rows(shown: Str) -> List<Text> { shown.lines()[3..].map(line => "{line}") }
+
+fn key(shown: Str) -> List<Text> {
+  rows(shown).filter(row => row.contains(" ring of turn ")).map(row => "{row[46..]}")
+}
+
 test "a frame shows the path so far, and each ring by its toll" {
   expect frame(escape(), 0).lines()[3].starts_with(` 1 @ " " . . . . . . . 1 #`)
   expect frame(escape(), 5).lines()[3].starts_with(` 1 * * * @ . . . . . b 1 #`)
@@ -29,28 +58,6 @@ test "a frame says which toll each hearing was" {
   expect frame(escape(), 6).ends_with("\nann hears toll b at 6.1, from the west.")
   expect frame(escape(), 8)
     .ends_with("\nann hears toll a at 8.5, from the west, after a newer one!")
-}
-
-fn square(name: Str) -> Square {
-  List.filled_by(lake.area, each => square_name(each)).find(name) else panic("no such square")
-}
-
-// On stillwater, nobody moves until dawn.
-fn still_night(bell: Str, boats: [Str], always_tolls: Bool) -> NamedGame {
-  var played = game.new(charts.lakes[0], square(bell), boats.map(boat => square(boat)))
-  while played.outcome() is none {
-    played.order_bell(Order { acts: always_tolls })
-    played.play_turn()
-  }
-
-  NamedGame { played, bell: "ann", rowers: List.filled(boats.size, "bob") }
-}
-
-// The lines of a frame, from its map's first row on.
-fn rows(shown: Str) -> List<Text> { shown.lines()[3..].map(line => "{line}") }
-
-fn key(shown: Str) -> List<Text> {
-  rows(shown).filter(row => row.contains(" ring of turn ")).map(row => "{row[46..]}")
 }
 
 test "a key leaves out a ring that the bell covers, and goes on under the map" {
@@ -77,26 +84,9 @@ test "a key leaves out a ring that's still in the weed under the bell" {
 
 test "any game replays in full, with each hearing once, and fits in 80 columns" (seed: u32) {
   var rng = random.new(seed)
-  chart = charts.lakes[rng.below(3)]
-  var played = game.new(chart, lake.square_at(10, 8), chart.docks)
-  while played.outcome() is none {
-    played.order_bell(Order {
-      steps: [Direction.all[rng.below(8)]],
-      acts: rng.chance(0.7),
-    }) catch _ {}
-
-    for boat in 0..4 {
-      played.order_boat(boat, Order {
-        steps: rng.sample(Direction.all, rng.below(3)),
-        acts: rng.chance(0.07),
-      }) catch _ {}
-    }
-
-    played.play_turn()
-  }
-
-  recording = NamedGame { played, bell: "bob", rowers: List.filled(4, "w".repeat(16)) }
-  frames = List.filled_by(played.turn + 1, turn => frame(recording, turn)).join("\n")
+  night = random_night(4, 0.7, "w".repeat(16), edit rng)
+  played = night.played
+  frames = List.filled_by(played.turn + 1, turn => frame(night, turn)).join("\n")
   expect frames.count(" hears toll ") == played.water.arrivals.size
   expect frames.count(" strikes toll ") == played.water.tolls.size
   expect frames.lines().all(line => line.size <= 80)
@@ -106,16 +96,10 @@ test "a key explains every ring on its map, oldest first, and no other" (seed: u
   var rng = random.new(seed)
   boats = rng.between(1, 4)
   chance_of_toll = rng.float()
-  var played = helpers.random_game(charts.lakes[rng.below(3)], boats, edit rng)
-  while played.outcome() is none {
-    helpers.order_at_random(edit played, chance_of_toll, edit rng)
-    played.play_turn()
-  }
-
-  recording = NamedGame { played, bell: "ann", rowers: List.filled(boats, "bob") }
+  night = random_night(boats, chance_of_toll, "bob", edit rng)
   var meanings = Map<u8, Text>()  // by letter, from the events so far
-  for turn in 0..=played.turn {
-    shown = frame(recording, turn)
+  for turn in 0..=night.played.turn {
+    shown = frame(night, turn)
     if shown.cut_text("The bell strikes toll ").1 is some(strike) {
       origin = strike["a at ".size..].cut('.').0
       meanings[strike[0]] = "{strike[..1]} ring of turn {turn}, from {origin}"

@@ -1,7 +1,8 @@
 // The helpers of scenarios that play games.
 import random
 import server/scenarios
-import ../lake { Direction, Square, square_name }
+import ../helpers { square_named }
+import ../lake { Direction, Square }
 import ./clients { gather, receive, send }
 
 // Starts a game on stillwater with the first player as the bell, and returns what each is shown.
@@ -64,7 +65,5 @@ pub fn play_at_random(players: [Str], seed: u32) -> List<Text> {
 // The square whose name follows the last `label` on a screen.
 pub fn square_after(screen: Str, label: Str) -> Square {
   rest = screen.split_text(label).last() else panic("a split has a part")
-  name = rest.split_in(ascii_set(",\n")).first() else panic("a split has a part")
-  List.filled_by(lake.area, square => square_name(square)).find(name)
-    else panic("no square after {label}")
+  square_named(rest.split_in(ascii_set(",\n")).first() else panic("a split has a part"))
 }
