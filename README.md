@@ -1,32 +1,52 @@
 # The Bell Under the Lake
 
-A hidden-movement game for two to five players, served over TCP. One player is a sunken bell that
-creeps along the lake bed and has to toll every few turns. The others row boats, listen, and drop
-grappling hooks. Sound is slow: it bends around islands and lags in weed, so a boat hears only where
-the bell was, and an old toll can arrive after a newer one. When the game ends, the server replays
-the bell's path with its spreading rings. The computer can play either side, so one person is
-enough.
+This is a server for a hidden-movement game, which two to five players reach over TCP. One player is
+a sunken bell that creeps along the lake bed and has to toll every few turns. The others row boats,
+listen, and drop grappling hooks. Sound is slow: it bends around islands and lags in weed, so a boat
+hears only where the bell was, and an old toll can arrive after a newer one.
 
-## Playing
+The boats win by hooking the bell. The bell wins by lasting until dawn, which is 24 turns, or until
+the hooks run out. The computer can play either side, so one person is enough.
+
+## Your first game
+Build the server with the Stet toolchain, and start it:
 
     stet build
     tmp/main --listen 127.0.0.1:4040
 
-A turn waits 90 seconds for orders, unless you add `--turn-seconds N` (1 to 1800). Each player
-connects with any line-by-line client, such as `nc 127.0.0.1 4040`, and types:
+In another terminal, connect with any line-by-line client, such as `nc 127.0.0.1 4040`, and type
+these lines:
 
-| Ann | Bob | |
-|-|-|-|
-| `join mere ann` | `join mere bob` | They meet in the room "mere". |
-| `bell` | | Ann takes the bell. |
-| `start stillwater` | | The other lakes are horseshoe and skerries. |
-| `toll` | `wait` | A turn is played once everyone has given an order. |
-| `creep n` | `row s s` | The bell takes one step, and a boat up to two, if land allows. |
-| `wait` | `hook` | A hook catches the bell within one square. |
+| You type | What happens |
+|-|-|
+| `join mere ann` | You enter a new room called mere, under the name ann. |
+| `bot bell` | A computer player joins you as the bell. |
+| `start stillwater` | You're shown the lake, with your boat marked `1`. The bell is hidden. |
+| `wait` | You lie still and listen, and turn 1 is played. |
+| `hook` | You drop one of your six hooks, and are told whether the bell is close. |
+| `log` | You're shown where you have been and what you have heard. |
 
-`rules` explains the game, and `help` lists every command. A refused line is answered with `!` and
-the reason. In this frame of a replay, toll a was struck deep in the weed (`"`), and toll b has
-overtaken it:
+Your dock and the bell's hiding place are drawn by lot, so look at the map before you row. `row`
+takes one or two steps across water, as in `row s` or `row ne e`. Make for the side that the tolls
+come from, and hook when you think that the bell is within one square.
+
+`rules` explains the game, `help` lists every command, and `quit` disconnects you. A refused line is
+answered with `!` and the reason.
+
+## Playing with others
+Friends join the same room, each under a name of their own. One of them types `bell` to be the bell,
+and anyone types `start`. The lakes are stillwater, horseshoe and skerries. The bell moves one step
+with a line such as `creep n`, and can `toll` before it has to.
+
+A turn is played once every person has given an order, and until then you can change yours. It waits
+90 seconds at most, unless the server was started with `--turn-seconds N`, where N is 1 to 1800.
+
+There are no accounts, nothing is saved and the connection isn't encrypted, so anyone who can reach
+the port and knows a room's name can join it between games.
+
+## Replays and logs
+When a game ends, the server replays the bell's path with its spreading rings. In this frame, toll a
+was struck deep in the weed (`"`), and toll b has overtaken it:
 
     == Replay, turn 6 of 8 ==
        A B C D E F G H I J K L M N O P Q R S T U
@@ -63,22 +83,8 @@ hearings. The bell can read them all.
 There are no accounts, nothing is saved and the connection isn't encrypted, so anyone who can reach
 the port and knows a room's name can join it between games.
 
-## Limits
-After a burst of 40, your lines are read at five a second. You may get 60 KB ahead of that pace.
-Past that, you get `! You sent too much at once.` and are disconnected.
-
-If you hang up, or close only your sending side, you're gone within five seconds. Your lines within
-the burst are still obeyed and answered, and the rest are dropped.
-
-Nothing that others send can disconnect you while you read at 1 Mbit/s or more. A room's *backlog*
-is how much of its talk and news someone reading at 250 kbit/s would have left to read, and you may
-fall 64 KB further behind than that. While the backlog is over 96 KB, anyone who tries to join gets
-`! That room is too busy. Try again in a few seconds.` That's what stops a stranger who keeps
-reconnecting. It doesn't slow those who are in the room, or any other room.
-
 ## Computer players
-Between games, `bot bell` or `bot boat` seats a computer player, and `dismiss bot-1` removes one. To
-hunt alone, type `join mere ann`, `bot bell` and `start`.
+Between games, `bot bell` or `bot boat` seats a computer player, and `dismiss bot-1` removes one.
 
 A computer boat works out where the bell could be from its own hearings and everyone's hooks. It
 rows there, and hooks once a catch is likely enough. A computer bell keeps away from the boats,
@@ -93,17 +99,27 @@ lake against each bell:
 | creeps a random step every turn | 589 (98%) | 2% |
 | is the computer | 311 (52%) | 48% |
 
-In test/run.stet, a hundred rooms with four computer boats each give their orders at the same
-moment. In three runs on a four-core machine, the last room's news came within 36 to 55 ms. Those
-games end early, and a boat has the most to think about in turn 24. Timed by themselves in that turn
-of 6,000 random games, four boats took 1.1 ms on average and 3.5 ms at worst, which would be 0.35 s
-for a hundred rooms.
+Computers don't keep you waiting. Even with a hundred rooms playing at once, each with four computer
+boats, a turn's news comes within a second of your order.
+
+## Limits
+After a burst of 40, your lines are read at five a second. You may get 60 KB ahead of that pace.
+Past that, you get `! You sent too much at once.` and are disconnected.
+
+If you hang up, or close only your sending side, you're gone within five seconds. Your lines within
+the burst are still obeyed and answered, and the rest are dropped.
+
+Nothing that others send can disconnect you while you read at 1 Mbit/s or more. A room's *backlog*
+is how much of its talk and news someone reading at 250 kbit/s would have left to read, and you may
+fall 64 KB further behind than that. While the backlog is over 96 KB, anyone who tries to join gets
+`! That room is too busy. Try again in a few seconds.` That's what stops a stranger who keeps
+reconnecting. It doesn't slow those who are in the room, or any other room.
 
 ## What's proved
-The rules' numbers are those in NOTES.md. All of the proofs share these limits:
-- They're about the game as the server records it. That your command is passed on to the game
-  unchanged, that your leaving is recorded, and that what you're told matches the record, are only
-  tested. So is sending each message to the right player's connection.
+`stet prove` proves the statements below. The rules' numbers are those in NOTES.md. All of the proofs
+share two limits:
+- They're about the game as the server records it. They don't cover how your commands get into that
+  record, or that what you're told matches it and is sent to your connection.
 - They say nothing of a command or turn that fails a check at run time (see below).
 
 **Sound (rules 1 to 3)**
@@ -141,15 +157,10 @@ out, from where the other boats row, and by reasoning from a hearing's beat and 
   within one square, and otherwise trembles exactly when the bell is within three.
 - Play stops on a catch, when the hooks run out, after turn 24 or when a side has left.
 
-Two things here are only tested: that the server keeps a person's order to toll until the turn is
-played, and that it announces the right winner.
-
 **Time (rule 7)**
 - Whenever the server checks on a game, it plays the turn exactly if time is up or every person
   who's still there has given an order. It never waits for a computer.
 - No command or departure puts off a turn's deadline.
-
-That the server checks when the last order comes in, and when time is up, is only tested.
 
 **Computers (rules 8 and 9)**
 - A computer boat's order depends only on chance, the lake, where the boats have rowed, their hooks'
@@ -161,44 +172,57 @@ That the server checks when the last order comes in, and when time is up, is onl
 - No person can be dismissed. A join removes nobody but a computer boat, and a refused join changes
   nothing.
 
-It's only tested that a computer's luck is random, and that `bot` and `dismiss` leave the last
-game's replay as it was.
-
 **Logs (rule 11)**
 - Asking for a log changes nothing in the room: not an order, the deadline or a replay. Nobody else
   is sent anything.
 
-What a log says (rule 10), and that it's given when it should be, are only tested. The tests compare
-logs with the news and the replay, in random games.
-
 ## What's only tested
-Besides those above:
-- The three charts, the drawing of lots, the maps and wording that players see, and the replay, with
-  its keys (rule 14).
-- Reading and parsing commands, and joining and leaving rooms.
-- How well computers play, how they're numbered, and which one a person replaces.
-- Keeping the boats' orders and the crew's talk from the bell.
-- Players who act at once, drop their connection, flood the server, stop reading or keep silent.
-  That covers rules 12 and 13, and all of Limits, above. test/run.stet plays a hundred full games at
-  once on the built server.
+`stet test --scripts` runs the tests, which also play a hundred full games at once on the built
+server. Nothing in this list is proved.
+
+- **Commands.** Tests check that lines are read and parsed, that people can join and leave rooms,
+  that your command is passed on to the game unchanged, and that your leaving is recorded.
+- **Messages.** Tests check that what you're told matches the record, that the maps and the wording
+  are right, and that each message goes to the right player's connection. They also check that the
+  boats' orders and the crew's talk are kept from the bell.
+- **Play.** Tests check the three charts and the drawing of lots. They check that the server keeps a
+  person's order to toll until the turn is played, and that it announces the right winner.
+- **Time.** Tests check that the server looks in on a game when the last order comes in, and when
+  time is up.
+- **Computers.** Tests check how well and how quickly they play, that their luck is random, how
+  they're numbered and which one a person replaces. They also check that `bot` and `dismiss` leave
+  the last game's replay as it was.
+- **Replays and logs.** Tests check the replay and its keys (rule 14), what a log says (rule 10),
+  and that a log is given when it should be. They compare logs with the news and the replay, in
+  random games.
+- **Connections.** Tests have players act at once, drop their connections, flood or fill the server,
+  stop reading and keep silent. That covers rules 12 and 13, and all of Limits, above.
 
 ## What's checked at run time
-Some indexes and lookups, such as that a player is in their room's game, and that a lake has a dock
-for each boat and a place for the bell. That a computer's order is legal is checked on every call,
-and tested in random games. If a check fails, the change is dropped and nothing of it is sent.
+Some indexes and lookups are checked as the server runs, such as that a player is in their room's
+game, and that a lake has a dock for each boat and a place for the bell. That a computer's order is
+legal is checked on every call, and tested in random games. If a check fails, the change is dropped
+and nothing of it is sent.
 
 ## The code
-| In src/ | |
+A module's tests are beside it, in a .tests file of the same name.
+
+| In src/ | What it holds |
 |-|-|
 | lake, charts | squares and steps, and the three lakes |
 | sound, water | the quickest paths, and which boat has heard which toll |
-| game | orders, turns, hooks and who wins |
-| view, screen, picture, replay, logbook | what each side may know, and how it's drawn |
-| named_game | a game with its players' names, from which logs and replays are made |
+| game | turns and beats, orders, hooks and who wins |
+| view, screen, picture | what each side may know, and how it's drawn |
+| named_game, replay, logbook | a game with its players' names, and the frames and logs made from it |
 | atlas, hunch, computer | each lake's routes, where a boat should think the bell is, and a computer's orders |
-| player, round, playback, room | people and computers, and a game, a replay and a room with their players |
-| mail | the letters that those write to people |
+| player, mail | people and computers, and the letters that people are sent |
+| round, playback, room | a game, a replay and a room, each with its players |
 | secrecy/ | the proofs that a boat is told nothing hidden, and that a computer uses nothing hidden |
 | backlog | how far behind a player may fall, and when a room is too busy to join |
 | command, talk, state, main | the protocol, a connection's life, what connections share, and startup |
 | connection/ | a connection's outbox, and its limits: pace, lines, silence, parting and sending |
+| scenarios/ | tests that run the whole server on a simulated network, with a file for each subject |
+| helpers.tests | what the modules' tests share |
+
+test/run.stet tests the built server on real sockets, and proofs/ holds proofs that `stet prove` has
+saved.

@@ -7,6 +7,22 @@ import ./games { gather_computers, square_after, wait_out_game }
 
 with scenarios
 
+test "README.md's first game runs as shown, from any dock" {
+  with_server(() => {
+    expect send("ann", "join mere ann").contains("ann joins.")
+    expect send("ann", "bot bell").starts_with("bot-1 joins.")
+    Random.below.answer_next(each(0..4))
+    for (line, wanted) in [
+      ("start stillwater", "You are boat 1:"),
+      ("wait", "== Turn 1 =="),
+      ("hook", ", 5 hooks"),
+      ("log", "Hook: "),
+    ] {
+      expect send("ann", line).contains(wanted)
+    }
+  })
+}
+
 test "a person plays a whole game against a computer bell, and then dismisses it" {
   with_server(() => {
     gather("mere", ["ann"])
