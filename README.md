@@ -78,7 +78,7 @@ lists what you did:
     Turn 4: K3. Hook: trembles. Heard 4.7 from the east.
 
 Until the game is over, a boat can't read the bell's log, and sees another boat's without its
-hearings. The bell can read them all.
+hearings. The bell can read them all in full, and once the game is over, so can anyone in the room.
 
 There are no accounts, nothing is saved and the connection isn't encrypted, so anyone who can reach
 the port and knows a room's name can join it between games.
@@ -111,13 +111,14 @@ the burst are still obeyed and answered, and the rest are dropped.
 
 Nothing that others send can disconnect you while you read at 1 Mbit/s or more. A room's *backlog*
 is how much of its talk and news someone reading at 250 kbit/s would have left to read, and you may
-fall 64 KB further behind than that. While the backlog is over 96 KB, anyone who tries to join gets
-`! That room is too busy. Try again in a few seconds.` That's what stops a stranger who keeps
-reconnecting. It doesn't slow those who are in the room, or any other room.
+fall 64 KB further behind than that before you're disconnected. While the backlog is over 96 KB,
+anyone who tries to join gets `! That room is too busy. Try again in a few seconds.` That's what
+stops a stranger who keeps reconnecting. It doesn't slow those who are in the room, or any other
+room.
 
 ## What's proved
-`stet prove` proves the statements below. The rules' numbers are those in NOTES.md. All of the proofs
-share two limits:
+`stet prove` proves the statements below. The rules' numbers are those in NOTES.md. All of the
+proofs share two limits:
 - They're about the game as the server records it. They don't cover how your commands get into that
   record, or that what you're told matches it and is sent to your connection.
 - They say nothing of a command or turn that fails a check at run time (see below).
@@ -157,12 +158,12 @@ out, from where the other boats row, and by reasoning from a hearing's beat and 
   within one square, and otherwise trembles exactly when the bell is within three.
 - Play stops on a catch, when the hooks run out, after turn 24 or when a side has left.
 
-**Time (rule 7)**
+**Time (part of rule 7)**
 - Whenever the server checks on a game, it plays the turn exactly if time is up or every person
   who's still there has given an order. It never waits for a computer.
 - No command or departure puts off a turn's deadline.
 
-**Computers (rules 8 and 9)**
+**Computers (rule 8)**
 - A computer boat's order depends only on chance, the lake, where the boats have rowed, their hooks'
   results and what it has heard itself. It can't use where the bell is, which toll it heard, what
   the other boats heard or what orders anyone has given.
@@ -172,7 +173,7 @@ out, from where the other boats row, and by reasoning from a hearing's beat and 
 - No person can be dismissed. A join removes nobody but a computer boat, and a refused join changes
   nothing.
 
-**Logs (rule 11)**
+**Logs (rule 10)**
 - Asking for a log changes nothing in the room: not an order, the deadline or a replay. Nobody else
   is sent anything.
 
@@ -192,11 +193,12 @@ server. Nothing in this list is proved.
 - **Computers.** Tests check how well and how quickly they play, that their luck is random, how
   they're numbered and which one a person replaces. They also check that `bot` and `dismiss` leave
   the last game's replay as it was.
-- **Replays and logs.** Tests check the replay and its keys (rule 14), what a log says (rule 10),
+- **Replays and logs.** Tests check the replay and its keys (rule 12), what a log says (rule 9),
   and that a log is given when it should be. They compare logs with the news and the replay, in
   random games.
 - **Connections.** Tests have players act at once, drop their connections, flood or fill the server,
-  stop reading and keep silent. That covers rules 12 and 13, and all of Limits, above.
+  stop reading and keep silent. That covers what rule 7 says of slow readers and hang-ups, rule 11,
+  and all of Limits, above.
 
 ## What's checked at run time
 Some indexes and lookups are checked as the server runs, such as that a player is in their room's
