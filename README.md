@@ -80,11 +80,9 @@ lists what you did:
 Until the game is over, a boat can't read the bell's log, and sees another boat's without its
 hearings. The bell can read them all in full, and once the game is over, so can anyone in the room.
 
-There are no accounts, nothing is saved and the connection isn't encrypted, so anyone who can reach
-the port and knows a room's name can join it between games.
-
 ## Computer players
-Between games, `bot bell` or `bot boat` seats a computer player, and `dismiss bot-1` removes one.
+Between games, anyone in a room can seat a computer player with `bot bell` or `bot boat`, or remove
+one with a line such as `dismiss bot-1`.
 
 A computer boat works out where the bell could be from its own hearings and everyone's hooks. It
 rows there, and hooks once a catch is likely enough. A computer bell keeps away from the boats,
@@ -117,8 +115,8 @@ stops a stranger who keeps reconnecting. It doesn't slow those who are in the ro
 room.
 
 ## What's proved
-`stet prove` proves the statements below. The rules' numbers are those in NOTES.md. All of the
-proofs share two limits:
+`stet prove` proves the statements below, and the next section lists the jobs around them that are
+only tested. The rules' numbers are those in NOTES.md. All of the proofs share two limits:
 - They're about the game as the server records it. They don't cover how your commands get into that
   record, or that what you're told matches it and is sent to your connection.
 - They say nothing of a command or turn that fails a check at run time (see below).
