@@ -1,6 +1,5 @@
 // The helpers of scenarios that play games.
 import random
-import server/scenarios
 import ../helpers { square_named }
 import ../lake { Direction, Square }
 import ./clients { gather, receive, send }
